@@ -1,0 +1,95 @@
+// An invented night of collisions. Nothing that the trainee does can change it.
+import ./clock { Tick, night_minutes, ticks_per_minute }
+import ./dice
+import ./mishaps { Mishap }
+import ./triggers { Trigger, trigger_count }
+
+pub const night_count = 12
+
+pub type NightNumber = Int where 1 <= it <= night_count
+
+// How many events a minute the readout can write, with all its links and with one lost.
+pub const full_readout_rate = 100
+pub const slow_readout_rate = 40
+
+// Collisions that fire no trigger, in a minute of the brightest beam.
+const peak_dull_rate = 180
+
+// The beam is down to half its brightness after this many minutes.
+const beam_half_life = 260
+
+// The dice work in hundredths of an event, so that a low rate still fades smoothly.
+pub const rate_scale = 100
+
+// What the detector sees in one tick. The trigger can't tell a false alarm from a collision.
+pub type Crossing = empty | dull | collision(Trigger) | false_alarm(Trigger)
+
+// The average rates in one minute. All but the readout's are multiplied by `rate_scale`.
+pub data Conditions {
+  dull_rate: Int,
+  collision_rates: [Int; trigger_count],
+  false_rates: [Int; trigger_count],
+  readout_rate: Int where 1 <= it <= full_readout_rate,
+}
+
+pub type Night {
+  pub readonly number: NightNumber,
+  pub readonly mishaps: List<Mishap>,
+  minutes: List<Conditions>,
+}
+  // There's one more than the night has, for the moment at which the shift ends.
+  claim @minutes.size == night_minutes + 1
+
+pub fn Night.new(number: NightNumber) -> Night {
+  trouble = mishaps.of_night(number)
+  minutes = List.filled_by(night_minutes + 1, minute => conditions_in(minute, trouble))
+  Night { number, mishaps: trouble, minutes }
+}
+
+// The beam's brightness, in thousandths of what it was at the start of the shift.
+pub fn brightness(minute: Int) -> Int { 1000 * beam_half_life / (beam_half_life + minute) }
+
+fn faded(peak_rate: Int, minute: Int) -> Int { peak_rate * rate_scale * brightness(minute) / 1000 }
+
+fn conditions_in(minute: Int, trouble: [Mishap]) -> Conditions {
+  var collision_rates = [0; trigger_count], false_rates = [0; trigger_count]
+  for i, trigger in Trigger.all {
+    collision_rates[i] = faded(trigger.peak_rate, minute)
+    false_rates[i] = trouble.sum(mishap => mishap.false_rate(trigger, minute)) * rate_scale
+  }
+
+  is_slow = trouble.any(mishap => mishap.fault == :lost_link and mishap.is_on(minute))
+  readout_rate = if is_slow { slow_readout_rate } else { full_readout_rate }
+  Conditions {
+    dull_rate: faded(peak_dull_rate, minute),
+    collision_rates,
+    false_rates,
+    readout_rate,
+  }
+}
+
+pub fn Night.conditions(self, at: Tick) -> read Conditions { @minutes[at / ticks_per_minute] }
+
+pub fn Night.mishap(self, at: Tick) -> Mishap? {
+  @mishaps.first_where(mishap => mishap.is_on(at / ticks_per_minute))
+}
+
+pub fn Night.crossing(self, at: Tick) -> Crossing {
+  rates = @conditions(at)
+  var rolled = dice.roll(@number, at, ticks_per_minute * rate_scale)
+  for i, trigger in Trigger.all {
+    if rolled < rates.collision_rates[i] { return :collision(trigger) }
+    rolled -= rates.collision_rates[i]
+    if rolled < rates.false_rates[i] { return :false_alarm(trigger) }
+    rolled -= rates.false_rates[i]
+  }
+
+  if rolled < rates.dull_rate { :dull } else { :empty }
+}
+
+pub fn Crossing.trigger(self) -> Trigger? {
+  match self {
+    :collision(trigger) | :false_alarm(trigger) => trigger
+    :empty | :dull => none
+  }
+}
