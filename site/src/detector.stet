@@ -1,0 +1,107 @@
+// The detector's electronics, one tick at a time: trigger, prescale, buffer and readout.
+import ./clock { ticks_per_minute }
+import ./night { Crossing }
+import ./tally { Fate, Tally }
+import ./triggers { Prescale, Trigger, is_kept, trigger_count }
+
+pub const buffer_size = 12
+
+// Every count runs from the start of the shift, so a rate is the difference between two Detectors.
+pub type Detector {
+  pub readonly tally: Tally = Tally {},
+  fired: [Int; trigger_count] = [0; trigger_count],
+  passed: [Int; trigger_count] = [0; trigger_count],
+  // The Soft events that have been recorded.
+  pub readonly calibration: Int = 0,
+  // The buffer is a ring, in which the nth recorded event has the slot n % buffer_size.
+  slots: [Crossing; buffer_size] = [Crossing.empty; buffer_size],
+  pub readonly buffered: Int = 0,
+  pub readonly written: Int = 0,
+  // The readout adds its rate to this in each tick, and writes an event for each
+  // `ticks_per_minute`.
+  progress: Int = 0,
+  pub readonly dead_ticks: Int = 0,
+  // The sum of `buffered` over every tick, for averages.
+  pub readonly buffered_ticks: Int = 0,
+}
+  claim 0 <= @buffered <= buffer_size
+  // An event that counts as recorded is never dropped afterward.
+  claim @tally.recorded == @written + @buffered
+
+pub fn Detector.new() -> Detector { Detector {} }
+
+pub fn Detector.is_full(self) -> Bool { @buffered == buffer_size }
+
+// How many events have fired a trigger.
+pub fn Detector.firings(self, trigger: Trigger) -> Int { @fired[Int(trigger)] }
+
+// How many of those its prescale has let through.
+pub fn Detector.passes(self, trigger: Trigger) -> Int { @passed[Int(trigger)] }
+
+// The events in the buffer, oldest first.
+pub fn Detector.waiting(self) -> List<Crossing> {
+  List.filled_by(@buffered, i => @slots[(@written + i) % buffer_size])
+}
+
+// What would become of a crossing in the next tick, where `prescale` is that of its trigger.
+pub fn Detector.fate(self, crossing: Crossing, prescale: Prescale) -> Fate? {
+  claim (result is none) == (crossing == :empty)
+  claim (result == Fate.rejected) == (crossing == :dull)
+
+  // Nothing is blamed on a prescale that wasn't set, or on a buffer that had room.
+  claim if result == Fate.skipped { prescale > 1 }
+  claim if result == Fate.lost { @buffered == buffer_size }
+  claim if result == Fate.recorded { @buffered < buffer_size }
+
+  if crossing == :empty { return none }
+  trigger = crossing.trigger() else return Fate.rejected
+  if not is_kept(@firings(trigger), prescale) { return Fate.skipped }
+  if @is_full() { Fate.lost } else { Fate.recorded }
+}
+
+// The detector one tick later.
+pub fn Detector.ticked(
+  take self,
+  crossing: Crossing,
+  prescale: Prescale,
+  readout_rate: Int,
+) -> Detector {
+  // An event adds one to the count of its fate, and nothing to any other.
+  claim every fate: Fate {
+    result.tally.count(fate)
+      == @tally.count(fate) + (if @fate(crossing, prescale) == fate { 1 } else { 0 })
+  }
+
+  var next = self
+  if next.is_full() { next.dead_ticks += 1 }
+  next.buffered_ticks += next.buffered
+  next.receive(crossing, prescale)
+  next.read_out(readout_rate)
+  next
+}
+
+fn Detector.receive(edit self, crossing: Crossing, prescale: Prescale) {
+  fate = @fate(crossing, prescale) else return
+  if crossing.trigger() is some(trigger) {
+    @fired[Int(trigger)] += 1
+    if fate != :skipped { @passed[Int(trigger)] += 1 }
+  }
+
+  if fate == :recorded {
+    @slots[@tally.recorded % buffer_size] = crossing
+    @buffered += 1
+    if crossing == :collision(:soft) { @calibration += 1 }
+  }
+
+  @tally.add(fate)
+}
+
+fn Detector.read_out(edit self, rate: Int) {
+  if @buffered == 0 { return }
+  @progress += rate
+  if @progress >= ticks_per_minute {
+    @progress -= ticks_per_minute
+    @buffered -= 1
+    @written += 1
+  }
+}
