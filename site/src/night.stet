@@ -21,14 +21,17 @@ const beam_half_life = 260
 // The dice work in hundredths of an event, so that a low rate still fades smoothly.
 pub const rate_scale = 100
 
+// Events a minute, times `rate_scale`. There's at most one event in a tick.
+type Rate = Int where 0 <= it <= ticks_per_minute * rate_scale
+
 // What the detector sees in one tick. The trigger can't tell a false alarm from a collision.
 pub type Crossing = empty | dull | collision(Trigger) | false_alarm(Trigger)
 
-// The average rates in one minute. All but the readout's are multiplied by `rate_scale`.
+// The average rates in one minute.
 pub data Conditions {
-  dull_rate: Int,
-  collision_rates: [Int; trigger_count],
-  false_rates: [Int; trigger_count],
+  dull_rate: Rate,
+  collision_rates: [Rate; trigger_count],
+  false_rates: [Rate; trigger_count],
   readout_rate: Int where 1 <= it <= full_readout_rate,
 }
 
@@ -52,7 +55,8 @@ pub fn brightness(minute: Int) -> Int { 1000 * beam_half_life / (beam_half_life 
 fn faded(peak_rate: Int, minute: Int) -> Int { peak_rate * rate_scale * brightness(minute) / 1000 }
 
 fn conditions_in(minute: Int, trouble: [Mishap]) -> Conditions {
-  var collision_rates = [0; trigger_count], false_rates = [0; trigger_count]
+  var collision_rates: [Rate; trigger_count] = [0; trigger_count]
+  var false_rates: [Rate; trigger_count] = [0; trigger_count]
   for i, trigger in Trigger.all {
     collision_rates[i] = faded(trigger.peak_rate, minute)
     false_rates[i] = trouble.sum(mishap => mishap.false_rate(trigger, minute)) * rate_scale

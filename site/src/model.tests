@@ -1,0 +1,42 @@
+// A slow, plain version of the detector for other tests to compare with. It has a real queue and no
+// checkpoints, and shares nothing with the code that it checks but the night itself.
+import ./night { Crossing, Night }
+import ./plan { Change }
+import ./tally { Fate }
+import ./triggers { Trigger }
+
+// One tick, and how many events were waiting when it began.
+pub data Entry { crossing: Crossing, fate: Fate?, waiting: Int }
+
+// An entry for each tick before `until`. The changes may be in any order.
+pub fn run(night: Night, changes: [Change], until: Int) -> List<Entry> {
+  var prescales = [2, 1, 1, 1, 1], firings = Map<Trigger, Int>()
+  var queue = Deque<Crossing>(), work = 0, entries = List<Entry>()
+  for tick in 0..until {
+    for change in changes {
+      if change.at == tick { prescales[Int(change.trigger)] = change.prescale }
+    }
+
+    crossing = night.crossing(tick)
+    fate: Fate? = match crossing {
+      :empty => none
+      :dull => :rejected
+      :collision(trigger) | :false_alarm(trigger) => {
+        serial = firings.get(trigger) else 0
+        firings[trigger] = serial + 1
+        is_wanted = serial % prescales[Int(trigger)] == 0
+        if not is_wanted { :skipped } else if queue.size < 12 { :recorded } else { :lost }
+      }
+    }
+
+    entries.push(Entry { crossing, fate, waiting: queue.size })
+    if fate == Fate.recorded { queue.push_back(crossing) }
+    if queue.size > 0 { work += night.conditions(tick).readout_rate }
+    if work >= 600 {
+      work -= 600
+      _ = queue.pop_front()
+    }
+  }
+
+  entries
+}
