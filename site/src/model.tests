@@ -40,3 +40,20 @@ pub fn run(night: Night, changes: [Change], until: Int) -> List<Entry> {
 
   entries
 }
+
+// The points that a lane should have for each whole minute of some entries.
+pub fn trace(entries: [Entry], lane: Str) -> List<Text> {
+  List.filled_by(entries.size / 600, i => {
+    minute = entries[i * 600..(i + 1) * 600]
+    reading = match lane {
+      "dead" => F64(minute.count(it => it.waiting == 12)) / 6.0
+      "buffer" => F64(minute.sum(it => it.waiting)) / 600.0
+      else =>
+        F64(minute.count(it => it.crossing.trigger()?.name == lane and it.fate != Fate.skipped))
+    }
+
+    "{i + 1},{reading.to_fixed(1)}"
+  })
+}
+
+pub const lanes: List<Text> = ["soft", "jet", "photon", "muon", "missing", "buffer", "dead"]

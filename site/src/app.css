@@ -1,0 +1,9 @@
+main { display: grid; grid-template-columns: minmax(0, 1fr); gap: var(--gutter); max-width: 104rem; margin: 0 auto; padding: 0.75rem 1rem 1.5rem; background: none }
+
+header { display: flex; flex-wrap: wrap; align-items: center; gap: 0.25rem 1rem }
+header h1 { margin: 0; font-size: 1.25rem; letter-spacing: 0 }
+header p { flex: 1 1 18rem; margin: 0; font-size: 0.8125rem; color: var(--dim) }
+
+@media (max-width: 44rem) {
+  main { padding-inline: 0.5rem }
+}

@@ -1,0 +1,33 @@
+.lanes { --trace-margin: 7px; display: flex; flex-direction: column; padding: 0.5rem 2.25rem 0.25rem 1rem }
+
+.axis, .lane { display: grid; grid-template-columns: 14.5rem minmax(0, 1fr); column-gap: 1.5rem }
+.axis { align-items: center; padding-bottom: 0.25rem }
+.lane { flex: 1; min-height: 4.125rem; border-top: 1px solid var(--rule) }
+
+.legend { display: flex; gap: 1rem; margin: 0; font-size: 0.75rem; color: var(--dim) }
+.legend span::before { content: ""; display: inline-block; width: 1rem; height: 2px; margin-right: 0.375rem; vertical-align: middle }
+.key-mine::before { background: var(--bright); box-shadow: 0 0 6px var(--bright) }
+.key-untouched::before { background: var(--untouched) }
+
+/* Each label has no width, so that it's centered on its own hour. */
+.hours { display: flex; justify-content: space-between; font: 0.6875rem var(--mono); color: var(--dim) }
+.hours span { display: flex; justify-content: center; width: 0; white-space: nowrap }
+
+.heading { display: grid; grid-template-columns: 1fr auto; align-content: center; align-items: baseline; gap: 0.125rem }
+.heading h3 { margin: 0; font-size: 0.875rem; color: var(--tint) }
+.detail { grid-column: 1 / -1; font-size: 0.75rem; color: var(--dim) }
+
+.plot {
+  position: relative;
+  background: linear-gradient(90deg, var(--rule) 1px, transparent 0) 0 0 / 12.5% 100%;
+  box-shadow: 1px 0 var(--rule);
+}
+
+.scale { position: absolute; top: 2px; left: calc(100% + 0.375rem); font: 0.625rem var(--mono); color: var(--dim); white-space: nowrap }
+
+@media (max-width: 44rem) {
+  .lanes { padding-right: 2rem }
+  .axis, .lane { grid-template-columns: minmax(0, 1fr); row-gap: 0.375rem; padding-block: 0.375rem }
+  .hours span:nth-child(even) { visibility: hidden }
+  .plot { height: 3.5rem }
+}

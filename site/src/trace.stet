@@ -1,0 +1,29 @@
+// One gauge's glowing trace, over the faint one of the untouched night.
+import ./clock { night_minutes }
+
+// The drawing's own units are minutes across and the gauge's units up, so each point is a reading.
+pub view Trace(label: Str, mine: [F64], untouched: [F64], full_scale: Int) {
+  live line = points(mine)
+  live ghost = points(untouched)
+
+  <svg
+    viewBox="0 0 {night_minutes} {full_scale}"
+    preserveAspectRatio="none"
+    role="img"
+    aria-label={label}
+  >
+    <g transform="matrix(1 0 0 -1 0 {full_scale})">
+      <polyline class="untouched" points={@ghost}/>
+      if not mine.is_empty() {
+        <polygon class="wash" points="1,0 {@line} {mine.size},0"/>
+        <polyline class="glow" points={@line}/>
+        <polyline class="mine" points={@line}/>
+      }
+    </g>
+  </svg>
+}
+
+// A minute's reading is drawn at the minute's end, which is when it's known.
+fn points(readings: [F64]) -> Text {
+  List.filled_by(readings.size, minute => "{minute + 1},{readings[minute].to_fixed(1)}").join(" ")
+}
