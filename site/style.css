@@ -28,3 +28,29 @@ body { background: var(--room); color: var(--bright) }
 .tint-missing { --tint: #d193ff }
 .tint-buffer { --tint: #bcd6ee }
 .tint-dead { --tint: #ff5d78 }
+
+/* A row of buttons, of which one is lit. */
+.choices { display: flex; gap: 2px }
+
+.choices button {
+  flex: 1;
+  min-height: 1.5rem;
+  padding: 0;
+  border-radius: 4px;
+  background: #131d2a;
+  color: var(--dim);
+  font: 0.6875rem var(--mono);
+  text-align: center;
+}
+
+.choices button:hover:enabled { color: var(--bright) }
+
+.choices button[aria-pressed="true"] {
+  background: color-mix(in srgb, var(--tint) 20%, var(--panel));
+  box-shadow: inset 0 0 0 1px var(--tint);
+  color: var(--bright);
+}
+
+@media (pointer: coarse) {
+  .choices button { min-height: 2.25rem }
+}

@@ -4,6 +4,9 @@ header { display: flex; flex-wrap: wrap; align-items: center; gap: 0.25rem 1rem 
 header h1 { margin: 0; font-size: 1.25rem; letter-spacing: 0 }
 header p { flex: 1 1 18rem; margin: 0; font-size: 0.8125rem; color: var(--dim) }
 
+.desk { display: grid; grid-template-columns: 23rem minmax(0, 1fr); gap: var(--gutter) }
+
 @media (max-width: 44rem) {
   main { padding-inline: 0.5rem }
+  .desk { grid-template-columns: minmax(0, 1fr) }
 }

@@ -1,5 +1,7 @@
 // Trigger Shift Replay: a practice night at the trigger desk of an invented detector.
+import widgets/tooltips
 import ./lanes { Lanes }
+import ./transport { Transport }
 
 view Page() {
   <main class="dark">
@@ -7,6 +9,8 @@ view Page() {
       <h1>"Trigger Shift Replay"</h1>
       <p>"A night at the Lantern detector. Every trigger, rate and particle here is fictional."</p>
     </header>
+    <div class="desk"><Transport/></div>
     <Lanes/>
+    <tooltips.Tooltips/>
   </main>
 }

@@ -4,7 +4,7 @@
 .axis { align-items: center; padding-bottom: 0.25rem }
 .lane { flex: 1; min-height: 4.125rem; border-top: 1px solid var(--rule) }
 
-.legend { display: flex; gap: 1rem; margin: 0; font-size: 0.75rem; color: var(--dim) }
+.legend { grid-row: span 2; display: flex; gap: 1rem; margin: 0; font-size: 0.75rem; color: var(--dim) }
 .legend span::before { content: ""; display: inline-block; width: 1rem; height: 2px; margin-right: 0.375rem; vertical-align: middle }
 .key-mine::before { background: var(--bright); box-shadow: 0 0 6px var(--bright) }
 .key-untouched::before { background: var(--untouched) }
@@ -13,16 +13,23 @@
 .hours { display: flex; justify-content: space-between; font: 0.6875rem var(--mono); color: var(--dim) }
 .hours span { display: flex; justify-content: center; width: 0; white-space: nowrap }
 
+/* The slider overhangs by half a thumb at each end, so that its thumb sits on the playhead. */
+.axis input { width: calc(100% + 16px); max-width: none; height: 1.25rem; min-height: 0; margin: 0 -8px }
+
 .heading { display: grid; grid-template-columns: 1fr auto; align-content: center; align-items: baseline; gap: 0.125rem }
 .heading h3 { margin: 0; font-size: 0.875rem; color: var(--tint) }
+.reading { margin: 0; font: 0.6875rem var(--mono); color: var(--dim) }
+.reading b { font-size: 1rem; color: var(--bright) }
 .detail { grid-column: 1 / -1; font-size: 0.75rem; color: var(--dim) }
 
 .plot {
   position: relative;
+  cursor: pointer;
   background: linear-gradient(90deg, var(--rule) 1px, transparent 0) 0 0 / 12.5% 100%;
   box-shadow: 1px 0 var(--rule);
 }
 
+.playhead { position: absolute; inset-block: -1px 0; width: 1px; background: #e2edf899; box-shadow: 0 0 8px #9fd8ff; pointer-events: none }
 .scale { position: absolute; top: 2px; left: calc(100% + 0.375rem); font: 0.625rem var(--mono); color: var(--dim); white-space: nowrap }
 
 @media (max-width: 44rem) {

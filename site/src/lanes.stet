@@ -1,9 +1,10 @@
 // The stack of gauges, which share one time axis.
-import ./clock { hour_and_minute, night_ticks, ticks_per_minute }
+import ./clock { hour_and_minute, night_minutes, night_ticks, ticks_per_minute }
 import ./detector { buffer_size }
 import ./gauges { Gauge }
+import ./playback
 import ./shift
-import ./trace { Trace }
+import ./trace { Trace, across }
 import ./triggers { Trigger }
 
 pub view Lanes() {
@@ -30,27 +31,46 @@ view Hours() {
     <div class="hours" aria-hidden="true">
       for at in 0..=night_ticks by 60 * ticks_per_minute { <span>{hour_and_minute(at)}</span> }
     </div>
+    <input
+      type="range"
+      aria-label="Time of night"
+      aria-valuetext={hour_and_minute(playback.now)}
+      min="0"
+      max={night_minutes}
+      value={playback.minute}
+      on.input={pause_at_minute(value)}
+    />
   </div>
 }
 
 view Lane(gauge: Gauge, name: Literal, label: Str, unit: Str, children: view()) {
   live mine = gauges.readings(shift.replay, gauge)
+  live so_far: List<F64> = @mine[..playback.minute]
   live untouched = gauges.readings(shift.untouched, gauge)
   live full_scale = gauges.full_scale(shift.untouched, gauge)
 
   <div id="lane-{name}" class="lane tint-{name}">
     <div class="heading">
       <h3>{label}</h3>
+      <p class="reading"><b>{@so_far.last()?.to_fixed(0) else "–"}</b>{unit}</p>
       <div class="detail">children()</div>
     </div>
-    <div class="plot">
+    <div class="plot" role="presentation" on.click={pause_at_pointer(event)}>
       <Trace
         label="{label} through the night"
-        mine={@mine}
+        mine={@so_far}
         untouched={@untouched}
         full_scale={@full_scale}
       />
       <span class="scale" aria-hidden="true">"{@full_scale}"</span>
+      <span class="playhead" style.left="{across(playback.now)}%"></span>
     </div>
   </div>
+}
+
+fn pause_at_minute(minute: Int) { playback.pause_at(minute * ticks_per_minute) }
+
+fn pause_at_pointer(event: PointerEvent) {
+  minute = (event.x / event.width * F64(night_minutes)).round()
+  pause_at_minute(minute.to_int_clamped(0, night_minutes))
 }

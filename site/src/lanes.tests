@@ -1,7 +1,7 @@
 import test_tabs { css, open_tab }
 import ./model
 import ./night { Night }
-import ./screen { trace_of }
+import ./screen { go_to_minute, text_of, trace_of }
 
 with test_tabs
 
@@ -15,4 +15,31 @@ test "each lane has the faint trace of the whole untouched night" {
 
   beam = trace_of(tab, "beam", "untouched")
   expect beam[0] == "1,100.0" and beam[260] == "261,50.0"
+}
+
+test "her own trace stops at the playhead, and its figure is the last whole minute's" {
+  tab = open_tab("/")
+  expect tab.count(css(".mine")) == 0 and text_of(tab, "#lane-jet .reading") == "–/min"
+  go_to_minute(tab, 40)
+  tab.click("Rewind 10 minutes")
+  entries = model.run(Night(1), [], 30 * 600)
+  for lane in model.lanes {
+    expect trace_of(tab, lane, "mine") == model.trace(entries, lane)
+  }
+
+  jets = entries[29 * 600..].count(it => it.crossing == :collision(:jet))
+  expect text_of(tab, "#lane-jet .reading") == "{jets}/min"
+  expect text_of(tab, "#lane-beam .reading") == "90%"
+}
+
+test "a click on a trace moves the playhead there" {
+  set_time_limit(2m)
+  tab = open_tab("/")
+  plot = tab.bounding_box(css("#lane-jet .plot"))
+  tab.point_at(css("#lane-jet .plot"), plot.width / 4.0, 10.0)
+  tab.pointer_down()
+  tab.pointer_up()
+  expect text_of(tab, "#clock") == "00:00:00"
+  playhead = tab.bounding_box(css("#lane-dead .playhead"))
+  expect (playhead.x - plot.x - plot.width / 4.0).abs() < 1.0
 }

@@ -1,5 +1,8 @@
 // One gauge's glowing trace, over the faint one of the untouched night.
-import ./clock { night_minutes }
+import ./clock { Tick, night_minutes, night_ticks }
+
+// How far across a trace a moment is, in percent.
+pub fn across(moment: Tick) -> F64 { 100.0 * F64(moment) / F64(night_ticks) }
 
 // The drawing's own units are minutes across and the gauge's units up, so each point is a reading.
 pub view Trace(label: Str, mine: [F64], untouched: [F64], full_scale: Int) {

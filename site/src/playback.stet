@@ -1,0 +1,50 @@
+// The playhead. It only chooses which moment of the replay is shown.
+import ./clock { Tick, moved, night_ticks, ticks_per_minute, ticks_per_second }
+
+// `rate` is how many ticks go by in a second of playback.
+pub table Speed | label: Str  | rate: Int {
+  real          | "Real time" | ticks_per_second
+  slow          | "1 min/s"   | ticks_per_minute
+  usual         | "4 min/s"   | 4 * ticks_per_minute
+  fast          | "15 min/s"  | 15 * ticks_per_minute
+}
+
+// A hidden tab gets no frames, and the night shouldn't run on unwatched.
+const longest_frame_ms = 250.0
+
+pub var now: Tick = 0
+pub var is_playing = false
+pub var speed = Speed.usual
+
+pub live minute = @now / ticks_per_minute
+pub live is_over = @now == night_ticks
+
+pub fn toggle() { @is_playing = not @is_playing and not @is_over }
+
+pub fn set_speed(chosen: Speed) { @speed = chosen }
+
+pub fn pause_at(moment: Tick) {
+  @now = moment
+  @is_playing = false
+}
+
+pub fn skip(minutes: Int) { pause_at(moved(@now, minutes * ticks_per_minute)) }
+
+fn advance(ticks: Int) {
+  @now = moved(@now, ticks)
+  if @is_over { @is_playing = false }
+}
+
+task play {
+  run while @is_playing
+
+  var last_frame = await Window.next_frame(), ticks_due = 0.0
+  while @is_playing {
+    frame = await Window.next_frame()
+    ticks_due += min(frame - last_frame, longest_frame_ms) * F64(@speed.rate) / 1000.0
+    last_frame = frame
+    ticks = ticks_due.to_int_clamped(0, night_ticks)
+    ticks_due -= F64(ticks)
+    advance(ticks)
+  }
+}

@@ -1,0 +1,53 @@
+import test_tabs { open_tab, wait }
+import ./screen { go_to_minute, text_of }
+
+with test_tabs
+
+test "the clock runs only while playing, and at the speed that's chosen" {
+  (label, expected) = each(
+    ("Real time", "22:00:02"),
+    ("1 min/s", "22:02:00"),
+    ("4 min/s", "22:08:00"),
+    ("15 min/s", "22:30:00"),
+  )
+  tab = open_tab("/")
+  tab.set_frame_rate(4)
+  tab.click(label)
+  wait(1s)
+  expect text_of(tab, "#clock") == "22:00:00"
+
+  tab.click("Play")
+  wait(2s)
+  tab.click("Pause")
+  wait(1s)
+  expect text_of(tab, "#clock") == expected
+}
+
+test "real time moves on even when a frame is shorter than a tick" {
+  tab = open_tab("/")
+  tab.click("Real time")
+  tab.click("Play")
+  wait(1500ms)
+  expect text_of(tab, "#clock") == "22:00:01"
+}
+
+test "rewinding pauses, and goes no further back than the start" {
+  tab = open_tab("/")
+  tab.click("Play")
+  wait(1s)
+  tab.click("Rewind 10 minutes")
+  wait(1s)
+  expect text_of(tab, "#clock") == "22:00:00" and tab.is_disabled("Rewind 10 minutes")
+}
+
+test "playback stops at the end of the shift, and can start again after a rewind" {
+  tab = open_tab("/")
+  go_to_minute(tab, 478)
+  tab.click("Play")
+  wait(1s)
+  expect text_of(tab, "#clock") == "06:00:00" and tab.is_disabled("Play")
+  tab.click("Back to 22:00")
+  tab.click("Play")
+  wait(400ms)
+  expect text_of(tab, "#clock").starts_with("22:01")
+}
