@@ -9,15 +9,24 @@
   --gutter: 0.625rem;
   --room: #05080d;
   --panel: #0a1018;
+  --well: #131d2a;
   --rule: #17212e;
   --dim: #8596ab;
   --bright: #e2edf8;
+  --good: #4fe3a1;
+  --wary: #ffc857;
+  --bad: #ff5d78;
   --untouched: #8596ab66;
 }
 
 body { background: var(--room); color: var(--bright) }
 
 .panel { padding: 0.75rem 1rem; border: 1px solid var(--rule); border-radius: 0.625rem; background: var(--panel) }
+.panel > header { display: flex; align-items: baseline; justify-content: space-between; gap: 1rem }
+.panel > header h2 { margin: 0; color: var(--dim); font-size: 0.6875rem; letter-spacing: 0.09em; text-transform: uppercase }
+
+.figure { margin: 0; font: 0.6875rem var(--mono); color: var(--dim) }
+.figure b { font-size: 1rem; color: var(--bright) }
 
 /* Whatever is drawn in a trigger's or a gauge's color takes it from --tint. */
 .tint-beam { --tint: #f1e6c8 }
@@ -27,7 +36,7 @@ body { background: var(--room); color: var(--bright) }
 .tint-muon { --tint: #43dcf0 }
 .tint-missing { --tint: #d193ff }
 .tint-buffer { --tint: #bcd6ee }
-.tint-dead { --tint: #ff5d78 }
+.tint-dead { --tint: var(--bad) }
 
 /* A row of buttons, of which one is lit. */
 .choices { display: flex; gap: 2px }
@@ -37,7 +46,7 @@ body { background: var(--room); color: var(--bright) }
   min-height: 1.5rem;
   padding: 0;
   border-radius: 4px;
-  background: #131d2a;
+  background: var(--well);
   color: var(--dim);
   font: 0.6875rem var(--mono);
   text-align: center;

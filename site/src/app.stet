@@ -1,6 +1,7 @@
 // Trigger Shift Replay: a practice night at the trigger desk of an invented detector.
 import widgets/tooltips
 import ./lanes { Lanes }
+import ./load_meter { LoadMeter }
 import ./transport { Transport }
 
 view Page() {
@@ -9,7 +10,7 @@ view Page() {
       <h1>"Trigger Shift Replay"</h1>
       <p>"A night at the Lantern detector. Every trigger, rate and particle here is fictional."</p>
     </header>
-    <div class="desk"><Transport/></div>
+    <div class="desk"><Transport/><LoadMeter/></div>
     <Lanes/>
     <tooltips.Tooltips/>
   </main>

@@ -18,8 +18,6 @@
 
 .heading { display: grid; grid-template-columns: 1fr auto; align-content: center; align-items: baseline; gap: 0.125rem }
 .heading h3 { margin: 0; font-size: 0.875rem; color: var(--tint) }
-.reading { margin: 0; font: 0.6875rem var(--mono); color: var(--dim) }
-.reading b { font-size: 1rem; color: var(--bright) }
 .detail { grid-column: 1 / -1; font-size: 0.75rem; color: var(--dim) }
 
 .plot {

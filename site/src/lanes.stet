@@ -3,6 +3,7 @@ import ./clock { hour_and_minute, night_minutes, night_ticks, ticks_per_minute }
 import ./detector { buffer_size }
 import ./gauges { Gauge }
 import ./playback
+import ./prescales { ChangeFlags, PrescalePicker }
 import ./shift
 import ./trace { Trace, across }
 import ./triggers { Trigger }
@@ -12,7 +13,9 @@ pub view Lanes() {
     <Hours/>
     <Lane gauge={:beam} name="beam" label="Beam" unit="%">"Brightness fades all night"</Lane>
     for trigger in Trigger.all {
-      <Lane gauge={:rate(trigger)} name={trigger.name} label={trigger.label} unit="/min"></Lane>
+      <Lane gauge={:rate(trigger)} name={trigger.name} label={trigger.label} unit="/min">
+        <PrescalePicker trigger={trigger}/>
+      </Lane>
     }
     <Lane gauge={:buffer} name="buffer" label="Readout buffer" unit=" slots">
       "Average in use, out of {buffer_size}"
@@ -52,7 +55,7 @@ view Lane(gauge: Gauge, name: Literal, label: Str, unit: Str, children: view()) 
   <div id="lane-{name}" class="lane tint-{name}">
     <div class="heading">
       <h3>{label}</h3>
-      <p class="reading"><b>{@so_far.last()?.to_fixed(0) else "–"}</b>{unit}</p>
+      <p class="figure"><b>{@so_far.last()?.to_fixed(0) else "–"}</b>{unit}</p>
       <div class="detail">children()</div>
     </div>
     <div class="plot" role="presentation" on.click={pause_at_pointer(event)}>
@@ -63,6 +66,7 @@ view Lane(gauge: Gauge, name: Literal, label: Str, unit: Str, children: view()) 
         full_scale={@full_scale}
       />
       <span class="scale" aria-hidden="true">"{@full_scale}"</span>
+      if gauge is :rate(trigger) { <ChangeFlags trigger={trigger}/> }
       <span class="playhead" style.left="{across(playback.now)}%"></span>
     </div>
   </div>

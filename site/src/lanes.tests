@@ -19,7 +19,7 @@ test "each lane has the faint trace of the whole untouched night" {
 
 test "her own trace stops at the playhead, and its figure is the last whole minute's" {
   tab = open_tab("/")
-  expect tab.count(css(".mine")) == 0 and text_of(tab, "#lane-jet .reading") == "–/min"
+  expect tab.count(css(".mine")) == 0 and text_of(tab, "#lane-jet .figure") == "–/min"
   go_to_minute(tab, 40)
   tab.click("Rewind 10 minutes")
   entries = model.run(Night(1), [], 30 * 600)
@@ -28,8 +28,8 @@ test "her own trace stops at the playhead, and its figure is the last whole minu
   }
 
   jets = entries[29 * 600..].count(it => it.crossing == :collision(:jet))
-  expect text_of(tab, "#lane-jet .reading") == "{jets}/min"
-  expect text_of(tab, "#lane-beam .reading") == "90%"
+  expect text_of(tab, "#lane-jet .figure") == "{jets}/min"
+  expect text_of(tab, "#lane-beam .figure") == "90%"
 }
 
 test "a click on a trace moves the playhead there" {

@@ -1,0 +1,78 @@
+import test_tabs { css, open_tab, wait }
+import ./model
+import ./night { Night }
+import ./plan { Change }
+import ./screen { go_to_minute, text_of, trace_of }
+
+with test_tabs
+
+test "a change bends her trace from that moment on, and leaves the faint one alone" {
+  tab = open_tab("/")
+  untouched = trace_of(tab, "jet", "untouched")
+  go_to_minute(tab, 24)
+  tab.click("Jet: keep 1 in 5")
+  go_to_minute(tab, 40)
+  entries = model.run(Night(1), [Change { at: 14_400, trigger: :jet, prescale: 5 }], 40 * 600)
+  for lane in model.lanes {
+    expect trace_of(tab, lane, "mine") == model.trace(entries, lane)
+  }
+
+  expect trace_of(tab, "jet", "mine")[..24] == untouched[..24]
+  expect trace_of(tab, "jet", "untouched") == untouched
+  expect tab.texts(css(".flag")) == ["1:5"]
+  expect (tab.attribute(css("#lane-jet .flag"), "style") else "").contains("left: 5%")
+}
+
+test "the lit button follows the playhead, and a change after a rewind keeps later ones" {
+  tab = open_tab("/")
+  lit = "#lane-soft [aria-pressed=true]"
+  go_to_minute(tab, 30)
+  tab.click("Soft: keep 1 in 20")
+  expect text_of(tab, lit) == "20"
+  tab.click("Rewind 10 minutes")
+  expect text_of(tab, lit) == "2"
+  tab.click("Soft: keep 1 in 5")
+  expect text_of(tab, lit) == "5" and tab.texts(css(".flag.ahead")) == ["1:20"]
+  go_to_minute(tab, 30)
+  expect text_of(tab, lit) == "20"
+}
+
+test "the same choices draw the same night at any speed and frame rate" {
+  set_time_limit(2m)
+  (speed, frame_rate) = each(("1 min/s", 3), ("4 min/s", 17), ("15 min/s", 60))
+  tab = open_tab("/")
+  tab.set_frame_rate(frame_rate)
+  go_to_minute(tab, 465)
+  tab.click("Jet: keep 1 in 3")
+  tab.click(speed)
+  tab.click("Play")
+  wait(30s)
+  entries = model.run(Night(1), [Change { at: 279_000, trigger: :jet, prescale: 3 }], 288_000)
+  for lane in model.lanes {
+    expect trace_of(tab, lane, "mine") == model.trace(entries, lane)
+  }
+
+  expect tab.is_disabled("Jet: keep 1 in 1")
+}
+
+test "the load meter answers each change at once" {
+  tab = open_tab("/")
+  expect tab.texts(css("#load p")) == ["148 of 100/min", "Overloaded. Raise a prescale."]
+  expect (tab.attribute(css("#load .tint-soft"), "style") else "").contains("width: 30")
+  expect (tab.attribute(css("#load .limit"), "style") else "").contains("left: 62.5%")
+  tab.click("Soft: keep 1 in 3")
+  tab.click("Jet: keep 1 in 3")
+  expect tab.texts(css("#load p")) == ["96 of 100/min", "Near the limit. Bursts will be lost."]
+  tab.click("Soft: keep 1 in 10")
+  expect tab.texts(css("#load p")) == ["74 of 100/min", "The readout is keeping up."]
+  tab.click("Jet: keep 1 in 50")
+  expect tab.texts(css("#load p")) == ["57 of 100/min", "Room to spare for more events."]
+}
+
+test "the load meter takes in the fading beam, the noise and the lost link" {
+  tab = open_tab("/")
+  go_to_minute(tab, 140)
+  expect text_of(tab, "#load .figure") == "336 of 100/min"  // That's 65% of 148, and 240 of noise.
+  go_to_minute(tab, 260)
+  expect text_of(tab, "#load .figure") == "74 of 40/min"
+}
