@@ -28,7 +28,7 @@ body { background: var(--room); color: var(--bright) }
 .figure { margin: 0; font: 0.6875rem var(--mono); color: var(--dim) }
 .figure b { font-size: 1rem; color: var(--bright) }
 
-/* Whatever is drawn in a trigger's or a gauge's color takes it from --tint. */
+/* Whatever is drawn in the color of a trigger, a gauge or a fate takes it from --tint. */
 .tint-beam { --tint: #f1e6c8 }
 .tint-soft { --tint: #6f9dff }
 .tint-jet { --tint: #ff9d57 }
@@ -63,3 +63,7 @@ body { background: var(--room); color: var(--bright) }
 @media (pointer: coarse) {
   .choices button { min-height: 2.25rem }
 }
+.tint-recorded { --tint: var(--good) }
+.tint-rejected { --tint: var(--dim) }
+.tint-skipped { --tint: var(--wary) }
+.tint-lost { --tint: var(--bad) }

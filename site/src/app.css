@@ -5,6 +5,13 @@ header h1 { margin: 0; font-size: 1.25rem; letter-spacing: 0 }
 header p { flex: 1 1 18rem; margin: 0; font-size: 0.8125rem; color: var(--dim) }
 
 .desk { display: grid; grid-template-columns: 23rem minmax(0, 1fr); gap: var(--gutter) }
+.wall { display: grid; grid-template-columns: minmax(0, 1fr) 20.5rem; gap: var(--gutter) }
+aside { display: flex; flex-direction: column; gap: var(--gutter) }
+
+@media (max-width: 72rem) {
+  .wall { grid-template-columns: minmax(0, 1fr) }
+  aside { display: grid; grid-template-columns: repeat(auto-fit, minmax(18rem, 1fr)); align-items: start }
+}
 
 @media (max-width: 44rem) {
   main { padding-inline: 0.5rem }

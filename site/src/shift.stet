@@ -10,6 +10,7 @@ pub var replay = Replay(Night(1), Plan())
 live night = @replay.night
 
 pub live plan = @replay.plan
+pub live detector = @replay.at(playback.now)
 pub live untouched = Replay(@night, Plan())
 
 // Changes a prescale from the playhead on.

@@ -1,0 +1,25 @@
+// What the run coordinator asks of a shift. The two goals pull against each other: prescales cut
+// dead time, but they also cut the calibration sample.
+import ./clock { ticks_per_minute }
+import ./detector { Detector }
+
+// This is a twentieth of the night.
+pub const dead_minutes_allowed = 24
+pub const calibration_wanted = 10_000
+
+pub type Verdict = open | met | missed
+
+// This is rounded up to a tenth of a minute, so a missed goal never looks as if it was met.
+pub fn dead_minutes(detector: Detector) -> F64 {
+  F64(detector.dead_ticks.ceil_div(ticks_per_minute / 10)) / 10.0
+}
+
+pub fn dead_time(detector: Detector, is_over: Bool) -> Verdict {
+  if detector.dead_ticks > dead_minutes_allowed * ticks_per_minute { return :missed }
+  if is_over { :met } else { :open }
+}
+
+pub fn calibration(detector: Detector, is_over: Bool) -> Verdict {
+  if detector.calibration >= calibration_wanted { return :met }
+  if is_over { :missed } else { :open }
+}

@@ -1,0 +1,14 @@
+section, dl { display: grid; gap: 0.4375rem; margin: 0 }
+
+dl div { display: flex; justify-content: space-between; padding-left: 0.5rem; border-left: 2px solid var(--tint); line-height: 1.2 }
+dt { color: var(--tint); font-size: 0.8125rem; font-weight: 600 }
+dd { margin: 0; font-family: var(--mono); font-size: 0.875rem; text-align: right }
+small { display: block; color: var(--dim); font-size: 0.6875rem; font-weight: 400 }
+
+.goal { display: grid; grid-template-columns: 1fr auto; align-items: baseline; gap: 0.125rem; font-size: 0.8125rem }
+.bar { grid-column: 1 / -1; height: 4px; background: var(--well) }
+.bar span { display: block; height: 100%; background: var(--tint); box-shadow: 0 0 8px var(--tint) }
+
+.verdict { margin-left: 0.375rem; font-size: 0.625rem; font-style: normal; font-weight: 700; text-transform: uppercase }
+.met { color: var(--good) }
+.missed { color: var(--bad) }

@@ -1,0 +1,63 @@
+// The running totals: what became of every event so far, and how the shift's goals stand.
+import ./goals { Verdict, calibration_wanted, dead_minutes_allowed }
+import ./playback
+import ./shift
+import ./tally { Fate }
+
+pub view Ledger() {
+  live mine = shift.detector.tally
+  live untouched = shift.untouched.at(playback.now).tally
+
+  <section id="ledger" class="panel">
+    <header>
+      <h2>"Every event so far"</h2>
+      <p class="figure"><b>{@mine.total().with_commas()}</b></p>
+    </header>
+    <dl>
+      for fate in Fate.all {
+        <div class="tint-{fate.name}">
+          <dt>{fate.label}<small>{fate.meaning}</small></dt>
+          <dd>
+            <b>{@mine.count(fate).with_commas()}</b>
+            <small>"untouched {@untouched.count(fate).with_commas()}"</small>
+          </dd>
+        </div>
+      }
+    </dl>
+  </section>
+}
+
+pub view Goals() {
+  live dead = goals.dead_minutes(shift.detector)
+  live soft = shift.detector.calibration
+
+  <section id="goals" class="panel">
+    <header><h2>"Goals by 06:00"</h2></header>
+    <Goal
+      label="Limit dead time"
+      tint="dead"
+      share={@dead / F64(dead_minutes_allowed)}
+      verdict={goals.dead_time(shift.detector, playback.is_over)}
+    >
+      "{@dead.to_fixed(1)} / {dead_minutes_allowed} min"
+    </Goal>
+    <Goal
+      label="Record Soft events"
+      tint="soft"
+      share={F64(@soft) / F64(calibration_wanted)}
+      verdict={goals.calibration(shift.detector, playback.is_over)}
+    >
+      "{@soft.with_commas()} / {calibration_wanted.with_commas()}"
+    </Goal>
+  </section>
+}
+
+view Goal(label: Str, tint: Literal, share: F64, verdict: Verdict, children: view()) {
+  <div class="goal tint-{tint}">
+    <span>
+      {label} if verdict != :open { <em class="verdict {verdict.name}">{verdict.name}</em> }
+    </span>
+    <span class="figure">children()</span>
+    <div class="bar"><span style.width="{(100.0 * min(share, 1.0)).round_to(1)}%"></span></div>
+  </div>
+}

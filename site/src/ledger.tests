@@ -1,0 +1,47 @@
+import test_tabs { css, open_tab }
+import ./model
+import ./night { Night }
+import ./plan { Change }
+import ./screen { go_to_minute, text_of }
+
+with test_tabs
+
+test "the totals count each event once, even after a rewind" {
+  tab = open_tab("/")
+  expect tab.texts(css("#ledger dd b")) == ["0", "0", "0", "0"]
+  tab.click("Soft: keep 1 in 5")
+  go_to_minute(tab, 70)
+  tab.click("Rewind 10 minutes")
+
+  mine = model.run(Night(1), [Change { at: 0, trigger: :soft, prescale: 5 }], 36_000)
+  untouched = model.run(Night(1), [], 36_000)
+  expect text_of(tab, "#ledger .figure") == mine.count(it => it.crossing != :empty).with_commas()
+  for fate in Fate.all {
+    row = "#ledger .tint-{fate.name} dd"
+    expect text_of(tab, "{row} b") == mine.count(it => it.fate == fate).with_commas()
+    expect text_of(tab, "{row} small")
+      == "untouched {untouched.count(it => it.fate == fate).with_commas()}"
+  }
+
+  tenths = mine.count(it => it.waiting == 12).ceil_div(60)
+  soft = mine.count(it => it.crossing == :collision(:soft) and it.fate == Fate.recorded)
+  expect tab.texts(css("#goals .figure"))
+    == ["{tenths / 10}.{tenths % 10} / 24 min", "{soft.with_commas()} / 10,000"]
+}
+
+test "a goal gets its verdict as soon as that's certain" {
+  tab = open_tab("/")
+  tab.click("Soft: keep 1 in 1")
+  expect tab.count(css(".verdict")) == 0
+  go_to_minute(tab, 470)
+  expect tab.texts(css(".verdict")) == ["missed", "met"]
+}
+
+test "prescaling everything away has no dead time, and misses the calibration" {
+  tab = open_tab("/")
+  for name in ["Soft", "Jet", "Photon", "Muon"] { tab.click("{name}: keep 1 in 50") }
+  go_to_minute(tab, 479)
+  expect tab.count(css(".verdict")) == 0
+  tab.click("Run to the end of the shift")
+  expect tab.texts(css(".verdict")) == ["met", "missed"]
+}
