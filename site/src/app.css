@@ -2,13 +2,17 @@ main { display: grid; grid-template-columns: minmax(0, 1fr); gap: var(--gutter);
 
 header { display: flex; flex-wrap: wrap; align-items: center; gap: 0.25rem 1rem }
 header h1 { margin: 0; font-size: 1.25rem; letter-spacing: 0 }
+header label { font-size: 0.8125rem }
 header p { flex: 1 1 18rem; margin: 0; font-size: 0.8125rem; color: var(--dim) }
 
-.desk { display: grid; grid-template-columns: 23rem minmax(0, 1fr); gap: var(--gutter) }
+.desk { display: grid; grid-template-columns: 23rem minmax(0, 1fr) 20.5rem; gap: var(--gutter) }
 .wall { display: grid; grid-template-columns: minmax(0, 1fr) 20.5rem; gap: var(--gutter) }
+.logs { display: grid; grid-template-columns: repeat(auto-fit, minmax(18rem, 1fr)); gap: var(--gutter) }
 aside { display: flex; flex-direction: column; gap: var(--gutter) }
 
 @media (max-width: 72rem) {
+  .desk { grid-template-columns: 23rem minmax(0, 1fr) }
+  .desk :global(#notice) { grid-column: 1 / -1; order: 1; min-height: 5.5rem }
   .wall { grid-template-columns: minmax(0, 1fr) }
   aside { display: grid; grid-template-columns: repeat(auto-fit, minmax(18rem, 1fr)); align-items: start }
 }

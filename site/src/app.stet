@@ -3,6 +3,9 @@ import widgets/tooltips
 import ./lanes { Lanes }
 import ./ledger { Goals, Ledger }
 import ./load_meter { LoadMeter }
+import ./logbook { Calls, Changes }
+import ./notice { Notice }
+import ./playback
 import ./transport { Transport }
 
 view Page() {
@@ -10,12 +13,22 @@ view Page() {
     <header>
       <h1>"Trigger Shift Replay"</h1>
       <p>"A night at the Lantern detector. Every trigger, rate and particle here is fictional."</p>
+      <label>
+        <input
+          type="checkbox"
+          role="switch"
+          checked={playback.stops_at_alarms}
+          on.change={playback.set_stops_at_alarms(checked)}
+        />
+        "Pause at alarms"
+      </label>
     </header>
-    <div class="desk"><Transport/><LoadMeter/></div>
+    <div class="desk"><Transport/><Notice/><LoadMeter/></div>
     <div class="wall">
       <Lanes/>
       <aside><Ledger/><Goals/></aside>
     </div>
+    <div class="logs"><Calls/><Changes/></div>
     <tooltips.Tooltips/>
   </main>
 }

@@ -1,5 +1,7 @@
 // The playhead. It only chooses which moment of the replay is shown.
+import ./calls
 import ./clock { Tick, moved, night_ticks, ticks_per_minute, ticks_per_second }
+import ./shift
 
 // `rate` is how many ticks go by in a second of playback.
 pub table Speed | label: Str  | rate: Int {
@@ -15,6 +17,7 @@ const longest_frame_ms = 250.0
 pub var now: Tick = 0
 pub var is_playing = false
 pub var speed = Speed.usual
+pub var stops_at_alarms = true
 
 pub live minute = @now / ticks_per_minute
 pub live is_over = @now == night_ticks
@@ -22,6 +25,8 @@ pub live is_over = @now == night_ticks
 pub fn toggle() { @is_playing = not @is_playing and not @is_over }
 
 pub fn set_speed(chosen: Speed) { @speed = chosen }
+
+pub fn set_stops_at_alarms(stops: Bool) { @stops_at_alarms = stops }
 
 pub fn pause_at(moment: Tick) {
   @now = moment
@@ -31,8 +36,14 @@ pub fn pause_at(moment: Tick) {
 pub fn skip(minutes: Int) { pause_at(moved(@now, minutes * ticks_per_minute)) }
 
 fn advance(ticks: Int) {
-  @now = moved(@now, ticks)
-  if @is_over { @is_playing = false }
+  next = moved(@now, ticks)
+  if @stops_at_alarms and calls.next_alarm(shift.crew_calls, @now, next) is some(alarm) {
+    pause_at(alarm)
+  } else if next == night_ticks {
+    pause_at(next)
+  } else {
+    @now = next
+  }
 }
 
 task play {

@@ -1,4 +1,5 @@
 // The shift that's on the screen.
+import ./calls
 import ./night { Night }
 import ./plan { Change, Plan }
 import ./playback
@@ -10,6 +11,7 @@ pub var replay = Replay(Night(1), Plan())
 live night = @replay.night
 
 pub live plan = @replay.plan
+pub live crew_calls = calls.of_night(@night)
 pub live detector = @replay.at(playback.now)
 pub live untouched = Replay(@night, Plan())
 
@@ -17,3 +19,5 @@ pub live untouched = Replay(@night, Plan())
 pub fn set_prescale(trigger: Trigger, prescale: Prescale) {
   @replay.set(Change { at: playback.now, trigger, prescale })
 }
+
+pub fn take_back(change: Change) { @replay.take_back(change) }
