@@ -5,7 +5,9 @@ import ./detector { Detector }
 
 // This is a twentieth of the night.
 pub const dead_minutes_allowed = 24
-pub const calibration_wanted = 10_000
+
+// This is a little more than any night records when it's left untouched.
+pub const calibration_wanted = 10_500
 
 pub type Verdict = open | met | missed
 

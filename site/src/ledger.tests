@@ -26,7 +26,7 @@ test "the totals count each event once, even after a rewind" {
   tenths = mine.count(it => it.waiting == 12).ceil_div(60)
   soft = mine.count(it => it.crossing == :collision(:soft) and it.fate == Fate.recorded)
   expect tab.texts(css("#goals .figure"))
-    == ["{tenths / 10}.{tenths % 10} / 24 min", "{soft.with_commas()} / 10,000"]
+    == ["{tenths / 10}.{tenths % 10} / 24 min", "{soft.with_commas()} / 10,500"]
 }
 
 test "a goal gets its verdict as soon as that's certain" {

@@ -1,8 +1,8 @@
 // What the prescales ask of the readout at a moment. These are averages and not counts, so they
 // answer a change at once, even while playback is paused.
 import ./clock { Tick }
-import ./night { rate_scale }
-import ./replay { Replay }
+import ./night { Night, rate_scale }
+import ./plan { Plan }
 import ./triggers { Trigger }
 
 // Rates here are in events a minute.
@@ -16,11 +16,11 @@ pub table Strain | advice: Str {
   overloaded     | "Overloaded. Raise a prescale."
 }
 
-pub fn at(replay: Replay, moment: Tick) -> Load {
-  rates = replay.night.conditions(moment)
+pub fn at(night: Night, plan: Plan, moment: Tick) -> Load {
+  rates = night.conditions(moment)
   shares = Trigger.all.map(trigger => {
     firing = rates.collision_rates[Int(trigger)] + rates.false_rates[Int(trigger)]
-    Share { trigger, rate: F64(firing) / F64(rate_scale * replay.plan.prescale(trigger, moment)) }
+    Share { trigger, rate: F64(firing) / F64(rate_scale * plan.prescale(trigger, moment)) }
   })
 
   Load { shares, capacity: rates.readout_rate }

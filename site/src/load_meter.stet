@@ -7,7 +7,7 @@ import ./shift
 const usual_width = 160
 
 pub view LoadMeter() {
-  live current = load.at(shift.replay, playback.now)
+  live current = load.at(shift.night, shift.plan, playback.now)
   live width = F64(max(usual_width, @current.demand()))
 
   <section id="load" class="panel strain-{@current.strain().name}">

@@ -8,7 +8,7 @@ import ./triggers { Prescale, Trigger }
 
 pub var replay = Replay(Night(1), Plan())
 
-live night = @replay.night
+pub live night = @replay.night
 
 pub live plan = @replay.plan
 pub live crew_calls = calls.of_night(@night)

@@ -1,0 +1,100 @@
+// The rare events, which only a replay can know about. Each is one of the night's ordinary
+// collisions, so the detector treats it like any other and counts it just once.
+import random
+import ./clock { Tick, night_minutes, ticks_per_minute }
+import ./detector { buffer_size }
+import ./night { Crossing, Night, brightness }
+import ./replay { Replay }
+import ./tally { Fate }
+import ./triggers { Prescale, Trigger }
+
+pub table Species | label: Str       | trigger: Trigger | nightly: Int {
+  thistle         | "Heavy Thistle"  | :jet             | 6
+  glimmer         | "Glimmer Pair"   | :photon          | 11
+  wisp            | "Fourfold Wisp"  | :muon            | 12
+  phantom         | "Phantom Recoil" | :missing         | 11
+}
+
+pub data RareEvent { at: Tick, species: Species }
+
+// A rare event, what became of it, and the prescale and the buffer that it met.
+pub data Sighting {
+  key at: Tick,
+  species: Species,
+  fate: Fate,
+  prescale: Prescale,
+  waiting: List<Crossing>,
+}
+
+// A rare event always fires its trigger, so it's never rejected.
+pub const possible_fates: List<Fate> = [:recorded, :skipped, :lost]
+
+// A night's rare events, in order. Each equal share of the beam has one, so they're commoner while
+// it's bright, and they never crowd too closely to be clicked.
+pub fn of_night(night: Night) -> List<RareEvent> {
+  var rng = random.stream(night.number, 1)
+  var deck = Species.all.flat_map(species => List.filled(species.nightly, species))
+  rng.shuffle(edit deck)
+
+  delivered = delivered_by_minute()
+  share = delivered[night_minutes - 1] / deck.size
+  var events = List<RareEvent>()
+  for i, species in deck {
+    due = share * i + share / 3 + rng.below(share / 4)
+    minute = delivered.partition_point(total => total <= due)
+    events.push(RareEvent { at: next_collision(night, species.trigger, minute), species })
+  }
+
+  events
+}
+
+// The running total of the beam's brightness.
+fn delivered_by_minute() -> List<Int> {
+  var totals = List<Int>(), total = 0
+  for minute in 0..night_minutes {
+    total += brightness(minute)
+    totals.push(total)
+  }
+
+  totals
+}
+
+fn next_collision(night: Night, trigger: Trigger, minute: Int) -> Tick {
+  var at: Tick = minute * ticks_per_minute
+  while night.crossing(at) != :collision(trigger) { at += 1 }
+  at
+}
+
+pub fn sighting(replay: Replay, event: RareEvent) -> Sighting {
+  claim possible_fates.has(result.fate)
+  claim if result.fate == :skipped { replay.plan.prescale(event.species.trigger, event.at) > 1 }
+  claim if result.fate == :lost { result.waiting.size == buffer_size }
+
+  trigger = event.species.trigger
+  detector = replay.at(event.at)
+  prescale = replay.plan.prescale(trigger, event.at)
+  fate = detector.fate(:collision(trigger), prescale) else panic("a collision always has a fate")
+  Sighting { at: event.at, species: event.species, fate, prescale, waiting: detector.waiting() }
+}
+
+// Why the event met its fate, in a sentence.
+pub fn Sighting.reason(self) -> Text {
+  free_slots = (buffer_size - @waiting.size).with_noun("free slot", "free slots")
+  match @fate {
+    :skipped => "Your prescale kept only 1 in {@prescale} {@species.trigger.label} events."
+    :lost => "The buffer was full: {describe(@waiting)}."
+    else => "It passed the prescale and found {free_slots}."
+  }
+}
+
+// What's in a buffer, commonest first, such as "9 noise, 2 Jet, 1 Soft".
+pub fn describe(waiting: [Crossing]) -> Text {
+  var counts = Map<Text, Int>()
+  for crossing in waiting {
+    kind = if crossing is :collision(trigger) { trigger.label } else { "noise" }
+    counts.get_or_insert(kind, 0) += 1
+  }
+
+  kinds = counts.map((kind, count) => (count, kind)).sorted_by(((count, _)) => -count)
+  kinds.map(((count, kind)) => "{count} {kind}").join(", ")
+}
