@@ -30,6 +30,9 @@
 .playhead { position: absolute; inset-block: -1px 0; width: 1px; background: #e2edf899; box-shadow: 0 0 8px #9fd8ff; pointer-events: none }
 .scale { position: absolute; top: 2px; left: calc(100% + 0.375rem); font: 0.625rem var(--mono); color: var(--dim); white-space: nowrap }
 
+.rare .heading { align-items: center }
+.rare .plot { cursor: auto }
+
 @media (max-width: 44rem) {
   .lanes { padding-right: 2rem }
   .axis, .lane { grid-template-columns: minmax(0, 1fr); row-gap: 0.375rem; padding-block: 0.375rem }

@@ -4,6 +4,7 @@ import ./detector { buffer_size }
 import ./gauges { Gauge }
 import ./playback
 import ./prescales { ChangeFlags, PrescalePicker }
+import ./rare_marks { RareKey, RareMarks }
 import ./shift
 import ./trace { Trace, across }
 import ./triggers { Trigger }
@@ -23,6 +24,10 @@ pub view Lanes() {
     <Lane gauge={:dead_time} name="dead" label="Dead time" unit="%">
       "Time blind with a full buffer"
     </Lane>
+    <div id="lane-rare" class="lane rare">
+      <div class="heading"><h3>"Rare events"</h3><RareKey/></div>
+      <div class="plot"><RareMarks/><Playhead/></div>
+    </div>
   </section>
 }
 
@@ -67,9 +72,13 @@ view Lane(gauge: Gauge, name: Literal, label: Str, unit: Str, children: view()) 
       />
       <span class="scale" aria-hidden="true">"{@full_scale}"</span>
       if gauge is :rate(trigger) { <ChangeFlags trigger={trigger}/> }
-      <span class="playhead" style.left="{across(playback.now)}%"></span>
+      <Playhead/>
     </div>
   </div>
+}
+
+view Playhead() {
+  <span class="playhead" style.left="{across(playback.now)}%"></span>
 }
 
 fn pause_at_minute(minute: Int) { playback.pause_at(minute * ticks_per_minute) }

@@ -6,3 +6,4 @@ h2 { margin: 0 0 0.125rem; font-size: 0.9375rem }
 .alarm h2 { color: var(--bad) }
 time { margin-right: 0.25rem; color: var(--dim); font: 0.8125rem var(--mono) }
 p { margin: 0; color: #b3c2d4; font-size: 0.8125rem; line-height: 1.4 }
+.story h2 { color: var(--tint) }

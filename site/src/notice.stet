@@ -1,17 +1,55 @@
-// The banner that says what's going on at the playhead.
-import ./clock { hour_and_minute }
+// The banner that says what's going on: the crew's latest call, the result, or a chosen rare event.
+import icons { Icon }
+import ./clock { exact_time, hour_and_minute, moved, ticks_per_minute }
+import ./hindsight
 import ./playback
+import ./rare { Sighting }
 import ./shift
 
 pub view Notice() {
   live latest = shift.crew_calls.last_where(call => call.at <= playback.now)
 
-  <section id="notice" class="panel" role="status">
-    if @latest is some(call) {
+  <section id="notice" class="panel" role="status" tabindex="-1">
+    if hindsight.chosen is some(sighting) {
+      <Story sighting={sighting}/>
+    } else if playback.is_over {
+      <Result/>
+    } else if @latest is some(call) {
       <div class="message" class.alarm={call.is_alarm}>
         <h2><time>{hour_and_minute(call.at)}</time>" {call.title}"</h2>
         <p>{call.advice}</p>
       </div>
     }
   </section>
+}
+
+view Result() {
+  live mine = hindsight.mine.count(it => it.fate == :recorded)
+  live untouched = hindsight.untouched.count(it => it.fate == :recorded)
+
+  <div class="message">
+    <h2><time>"06:00"</time>" You recorded {@mine} of {hindsight.mine.size} rare events"</h2>
+    <p>
+      "Left untouched, the night would have recorded {@untouched}. "
+      "Each diamond under the traces is a rare event. Click one to jump to its moment."
+    </p>
+  </div>
+}
+
+view Story(sighting: Sighting) {
+  <div class="message story tint-{sighting.fate.name}">
+    <h2>
+      <time>{exact_time(sighting.at)}</time>" A {sighting.species.label} was {sighting.fate.name}"
+    </h2>
+    <p>{sighting.reason()}</p>
+    if sighting.fate != :recorded {
+      <p>"Step back and change a prescale to see if you can save it."</p>
+    }
+  </div>
+  <button class="small" on.click={playback.pause_at(moved(sighting.at, -ticks_per_minute))}>
+    "A minute before"
+  </button>
+  <button class="ghost icon small" aria-label="Close this event" on.click={hindsight.close()}>
+    <Icon name={icons.x}/>
+  </button>
 }

@@ -1,6 +1,7 @@
 // The playhead. It only chooses which moment of the replay is shown.
 import ./calls
 import ./clock { Tick, moved, night_ticks, ticks_per_minute, ticks_per_second }
+import ./hindsight
 import ./shift
 
 // `rate` is how many ticks go by in a second of playback.
@@ -19,10 +20,18 @@ pub var is_playing = false
 pub var speed = Speed.usual
 pub var stops_at_alarms = true
 
+// This stays true through a rewind, since what has been revealed can't be unseen.
+pub var has_reached_dawn = false
+
 pub live minute = @now / ticks_per_minute
 pub live is_over = @now == night_ticks
 
-pub fn toggle() { @is_playing = not @is_playing and not @is_over }
+pub fn toggle() {
+  @is_playing = not @is_playing and not @is_over
+
+  // A chosen event would cover the alarms that playback stops for.
+  if @is_playing { hindsight.close() }
+}
 
 pub fn set_speed(chosen: Speed) { @speed = chosen }
 
@@ -31,6 +40,10 @@ pub fn set_stops_at_alarms(stops: Bool) { @stops_at_alarms = stops }
 pub fn pause_at(moment: Tick) {
   @now = moment
   @is_playing = false
+  if @is_over {
+    @has_reached_dawn = true
+    hindsight.close()
+  }
 }
 
 pub fn skip(minutes: Int) { pause_at(moved(@now, minutes * ticks_per_minute)) }

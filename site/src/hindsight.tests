@@ -1,0 +1,81 @@
+import test_tabs { css, open_tab, wait }
+import ./clock { exact_time }
+import ./model
+import ./night { Night }
+import ./plan { Change }
+import ./screen { go_to_minute, text_of }
+import ./tally { Fate }
+
+with test_tabs
+
+test "rare events are hidden until playback reaches 06:00, and stay shown after a rewind" {
+  tab = open_tab("/")
+  go_to_minute(tab, 479)
+  expect tab.count(css(".mark")) == 0
+  expect tab.texts(css("#lane-rare li")) == ["? recorded", "? skipped", "? lost"]
+  tab.click("Play")
+  wait(1s)
+  tab.click("Back to 22:00")
+  expect tab.count(css(".mark")) == 40
+}
+
+test "each rare event is marked with its fate, and a click jumps to its moment" {
+  set_time_limit(2m)
+  tab = open_tab("/")
+  tab.click("Muon: keep 1 in 3")
+  tab.click("Run to the end of the shift")
+  entries = model.run(Night(1), [Change { at: 0, trigger: :muon, prescale: 3 }], 288_000)
+  hidden = rare.of_night(Night(1))
+  counts = rare.possible_fates.map(fate => hidden.count(it => entries[it.at].fate == fate))
+  expect tab.texts(css("#lane-rare li"))
+    == ["{counts[0]} recorded", "{counts[1]} skipped", "{counts[2]} lost"]
+  expect text_of(tab, "#notice h2") == "06:00 You recorded {counts[0]} of 40 rare events"
+  left_alone = model.run(Night(1), [], 288_000)
+  expect tab.has_text(
+    css("#notice"),
+    "have recorded {hidden.count(it => left_alone[it.at].fate == Fate.recorded)}.",
+  )
+
+  for event in hidden {
+    fate = entries[event.at].fate?.name else "nothing"
+    tab.click("{event.species.label} at {exact_time(event.at)}, {fate}")
+    expect text_of(tab, "#clock") == exact_time(event.at)
+    expect text_of(tab, "#notice h2") == "{exact_time(event.at)} A {event.species.label} was {fate}"
+    expect tab.count(css(".mark.tint-{fate}[aria-pressed=true]")) == 1
+  }
+}
+
+test "a lost event can be saved from a minute before, but its own moment is too late" {
+  tab = open_tab("/")
+  tab.click("Run to the end of the shift")
+  tab.click("Fourfold Wisp at 22:03:07, lost")
+  expect tab.is_visible("The buffer was full: 7 Soft, 3 Jet, 1 Photon, 1 Missing energy.")
+  totals = tab.texts(css("#ledger b"))
+  tab.click("Jet: keep 1 in 50")
+  expect text_of(tab, "#notice h2") == "22:03:07 A Fourfold Wisp was lost"
+  expect tab.texts(css("#ledger b")) == totals
+
+  tab.click("A minute before")
+  expect text_of(tab, "#clock") == "22:02:07"
+  tab.click("Jet: keep 1 in 50")
+  tab.click("Soft: keep 1 in 50")
+  expect text_of(tab, "#notice h2") == "22:03:07 A Fourfold Wisp was recorded"
+}
+
+test "a prescale that's set on an event's own tick is in time to skip it" {
+  tab = open_tab("/")
+  tab.click("Run to the end of the shift")
+  tab.click("Phantom Recoil at 22:24:11, recorded")
+  expect tab.is_visible("It passed the prescale and found 5 free slots.")
+  tab.click("Missing energy: keep 1 in 50")
+  expect tab.is_visible("Your prescale kept only 1 in 50 Missing energy events.")
+}
+
+test "an event's story gives way when it's closed, or playback goes on" {
+  tab = open_tab("/")
+  tab.click("Run to the end of the shift")
+  tab.click("Fourfold Wisp at 22:03:07, lost")
+  expect tab.count(css(".story")) == 1
+  tab.click(each("Close this event", "Play", "Run to the end of the shift"))
+  expect tab.count(css(".story")) == 0
+}
