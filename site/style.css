@@ -16,7 +16,16 @@
   --good: #4fe3a1;
   --wary: #ffc857;
   --bad: #ff5d78;
-  --untouched: #8596ab66;
+  --untouched: #8596ab73;
+
+  /* These bring Stet's own parts into the room's colors. */
+  --background: #0a1018;
+  --card: #0a1018;
+  --popover: #131d2a;
+  --secondary: #1b2838;
+  --muted: #131d2a;
+  --accent: #1b2838;
+  --border: #1d2938;
 }
 
 body { background: var(--room); color: var(--bright) }

@@ -1,5 +1,6 @@
 // Trigger Shift Replay: a practice night at the trigger desk of an invented detector.
 import widgets/tooltips
+import ./debrief { Debrief }
 import ./lanes { Lanes }
 import ./ledger { Goals, Ledger }
 import ./load_meter { LoadMeter }
@@ -9,7 +10,7 @@ import ./playback
 import ./transport { Transport }
 
 view Page() {
-  <main class="dark">
+  <main id="top" class="dark">
     <header>
       <h1>"Trigger Shift Replay"</h1>
       <p>"A night at the Lantern detector. Every trigger, rate and particle here is fictional."</p>
@@ -28,6 +29,7 @@ view Page() {
       <Lanes/>
       <aside><Ledger/><Goals/></aside>
     </div>
+    if playback.has_reached_dawn { <Debrief/> }
     <div class="logs"><Calls/><Changes/></div>
     <tooltips.Tooltips/>
   </main>

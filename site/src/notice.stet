@@ -34,6 +34,12 @@ view Result() {
       "Each diamond under the traces is a rare event. Click one to jump to its moment."
     </p>
   </div>
+  <button class="small" on.click={open_debrief()}>"Read the debrief"</button>
+}
+
+fn open_debrief() {
+  Window.focus("debrief")
+  Window.scroll_to("debrief")
 }
 
 view Story(sighting: Sighting) {

@@ -1,0 +1,97 @@
+// The morning after: her rare events beside the untouched night's, and a table of them all.
+import fields
+import extra/data_table { DataTable, Query }
+import ./clock { Tick, exact_time }
+import ./hindsight
+import ./rare { Sighting, possible_fates }
+import ./tally { Fate }
+
+data Row { at: Tick, species: Text, trigger: Text, mine: Fate, untouched: Fate, reason: Text }
+Row is fields.Fields
+
+live rows = List.filled_by(hindsight.mine.size, i => {
+  mine = hindsight.mine[i]
+  Row {
+    at: mine.at,
+    species: mine.species.label,
+    trigger: mine.species.trigger.label,
+    mine: mine.fate,
+    untouched: hindsight.untouched[i].fate,
+    reason: mine.reason(),
+  }
+})
+
+pub view Debrief() {
+  live saved = @rows.count(row => row.mine == :recorded and row.untouched != :recorded)
+  live given_up = @rows.count(row => row.mine != :recorded and row.untouched == :recorded)
+
+  <section id="debrief" class="panel" tabindex="-1">
+    <header><h2>"Debrief: what a real shift never shows"</h2></header>
+    <p class="summary">
+      "Your choices saved {@saved.with_noun("rare event", "rare events")} that would have been lost, "
+      "and gave up {@given_up} that would have been recorded."
+    </p>
+    <Outcome label="Your run" sightings={hindsight.mine}/>
+    <Outcome label="Left untouched" sightings={hindsight.untouched}/>
+    <Events/>
+  </section>
+}
+
+view Outcome(label: Str, sightings: [Sighting]) {
+  <div class="outcome">
+    <h3>{label}</h3>
+    <div class="parts">
+      for fate in possible_fates {
+        count = sightings.count(sighting => sighting.fate == fate)
+        if count > 0 {
+          <span class="tint-{fate.name}" style.flex-grow="{count}">"{count} {fate.name}"</span>
+        }
+      }
+    </div>
+  </div>
+}
+
+view Events() {
+  // One page has room for all of a night's rare events.
+  var query = Query { page_size: 50 }
+  live columns = [
+    data_table.column("at", "Time", searchable: false),
+    data_table.column("species", "Event", filter: true),
+    data_table.column("trigger", "Trigger"),
+    data_table.column("mine", "Your run", filter: true),
+    data_table.column("untouched", "Untouched"),
+    data_table.column("reason", "Why", sortable: false),
+  ]
+  live table = data_table.table(
+    @rows,
+    row => "{row.at}",
+    @columns,
+    @query,
+    default_sort: "at",
+    on.query: @query = value,
+  )
+
+  <DataTable table={@table} label="Rare events" style.max-height="28rem">
+    view cell(row, field) {
+      match field {
+        "at" => <button
+          class="link row-link"
+          aria-label="Jump to {exact_time(row.at)}"
+          on.click={show(row.at)}
+        >
+          {exact_time(row.at)}
+        </button>
+        "mine" => <span class="fate tint-{row.mine.name}">{row.mine.label}</span>
+        "untouched" => <span class="muted">{row.untouched.label}</span>
+        else => "{@table.cell_text(row, field)}"
+      }
+    }
+  </DataTable>
+}
+
+// The dashboard is a screen above the table, so the jump has to bring it back into view.
+fn show(at: Tick) {
+  hindsight.jump_to(at)
+  Window.focus("notice")
+  Window.scroll_to("top")
+}

@@ -1,0 +1,50 @@
+import test_tabs { css, open_tab }
+import ./model
+import ./night { Night }
+import ./plan { Change }
+import ./screen { text_of }
+
+with test_tabs
+
+test "the debrief compares her night with the untouched one" {
+  set_time_limit(2m)
+  tab = open_tab("/")
+  tab.click("Soft: keep 1 in 3")
+  tab.click("Photon: keep 1 in 5")
+  expect tab.count(css("#debrief")) == 0
+  tab.click("Run to the end of the shift")
+
+  changes = [
+    Change { at: 0, trigger: :soft, prescale: 3 },
+    Change { at: 0, trigger: :photon, prescale: 5 },
+  ]
+  (mine, untouched) = (model.run(Night(1), changes, 288_000), model.run(Night(1), [], 288_000))
+  fates = rare.of_night(Night(1))
+    .map(event => (mine[event.at].fate else :rejected, untouched[event.at].fate else :rejected))
+  saved = fates.count(it => it.0 == :recorded and it.1 == :lost)
+  given_up = fates.count(it => it.0 != :recorded and it.1 == :recorded)
+  expect saved != given_up
+  expect text_of(tab, ".summary")
+    == "Your choices saved {saved} rare events that would have been lost, and gave up {given_up} that would have been recorded."
+  expect tab.texts(css(".parts span")) == [
+    "{fates.count(it => it.0 == :recorded)} recorded",
+    "{fates.count(it => it.0 == :skipped)} skipped",
+    "{fates.count(it => it.0 == :lost)} lost",
+    "{fates.count(it => it.1 == :recorded)} recorded",
+    "{fates.count(it => it.1 == :lost)} lost",
+  ]
+  expect tab.texts(css("td .fate")) == fates.map(it => "{it.0.label}")
+  expect tab.texts(css("td .muted")) == fates.map(it => "{it.1.label}")
+}
+
+test "a row of the table jumps to its event, and brings the dashboard back into view" {
+  set_time_limit(2m)
+  tab = open_tab("/")
+  tab.click("Run to the end of the shift")
+  tab.click("Read the debrief")
+  expect tab.bounding_box(css("#lane-beam")).y < 0.0
+  expect tab.texts(css("td"))[..3] == ["22:03:07", "Fourfold Wisp", "Muon"]
+  tab.click("Jump to 22:17:00")
+  expect text_of(tab, "#notice h2") == "22:17:00 A Phantom Recoil was lost"
+  expect text_of(tab, "#clock") == "22:17:00" and tab.bounding_box(css("#lane-beam")).y > 0.0
+}
