@@ -10,13 +10,13 @@ test "the debrief compares her night with the untouched one" {
   set_time_limit(2m)
   tab = open_tab("/")
   tab.click("Soft: keep 1 in 3")
-  tab.click("Photon: keep 1 in 5")
+  tab.click("Photon: keep 1 in 2")
   expect tab.count(css("#debrief")) == 0
   tab.click("Run to the end of the shift")
 
   changes = [
     Change { at: 0, trigger: :soft, prescale: 3 },
-    Change { at: 0, trigger: :photon, prescale: 5 },
+    Change { at: 0, trigger: :photon, prescale: 2 },
   ]
   (mine, untouched) = (model.run(Night(1), changes, 288_000), model.run(Night(1), [], 288_000))
   fates = rare.of_night(Night(1))
@@ -43,8 +43,8 @@ test "a row of the table jumps to its event, and brings the dashboard back into 
   tab.click("Run to the end of the shift")
   tab.click("Read the debrief")
   expect tab.bounding_box(css("#lane-beam")).y < 0.0
-  expect tab.texts(css("td"))[..3] == ["22:03:07", "Fourfold Wisp", "Muon"]
-  tab.click("Jump to 22:17:00")
-  expect text_of(tab, "#notice h2") == "22:17:00 A Phantom Recoil was lost"
-  expect text_of(tab, "#clock") == "22:17:00" and tab.bounding_box(css("#lane-beam")).y > 0.0
+  expect tab.texts(css("td"))[..3] == ["22:03:35", "Fourfold Wisp", "Muon"]
+  tab.click("Jump to 22:32:04")
+  expect text_of(tab, "#notice h2") == "22:32:04 A Fourfold Wisp was lost"
+  expect text_of(tab, "#clock") == "22:32:04" and tab.bounding_box(css("#lane-beam")).y > 0.0
 }

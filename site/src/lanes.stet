@@ -53,20 +53,20 @@ view Hours() {
 
 view Lane(gauge: Gauge, name: Literal, label: Str, unit: Str, children: view()) {
   live mine = gauges.readings(shift.replay, gauge)
-  live so_far: List<F64> = @mine[..playback.minute]
+  live latest = @mine[..playback.minute].last()?.to_fixed(if gauge == :buffer { 1 } else { 0 })
   live untouched = gauges.readings(shift.untouched, gauge)
   live full_scale = gauges.full_scale(shift.untouched, gauge)
 
   <div id="lane-{name}" class="lane tint-{name}">
     <div class="heading">
       <h3>{label}</h3>
-      <p class="figure"><b>{@so_far.last()?.to_fixed(0) else "–"}</b>{unit}</p>
+      <p class="figure"><b>{@latest else "–"}</b>{unit}</p>
       <div class="detail">children()</div>
     </div>
     <div class="plot" role="presentation" on.click={pause_at_pointer(event)}>
       <Trace
         label="{label} through the night"
-        mine={@so_far}
+        mine={@mine}
         untouched={@untouched}
         full_scale={@full_scale}
       />

@@ -43,3 +43,13 @@ test "a click on a trace moves the playhead there" {
   playhead = tab.bounding_box(css("#lane-dead .playhead"))
   expect (playhead.x - plot.x - plot.width / 4.0).abs() < 1.0
 }
+
+test "her run shows past the playhead only once she has seen the night through" {
+  tab = open_tab("/")
+  tab.click("Jet: keep 1 in 5")
+  expect tab.count(css("polyline.ahead")) == 0
+  tab.click("Run to the end of the shift")
+  whole_night = trace_of(tab, "jet", "mine")
+  tab.click("Back to 22:00")
+  expect trace_of(tab, "jet", "ahead") == whole_night
+}

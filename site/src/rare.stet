@@ -42,7 +42,8 @@ pub fn of_night(night: Night) -> List<RareEvent> {
   for i, species in deck {
     due = share * i + share / 3 + rng.below(share / 4)
     minute = delivered.partition_point(total => total <= due)
-    events.push(RareEvent { at: next_collision(night, species.trigger, minute), species })
+    from = minute * ticks_per_minute + rng.below(ticks_per_minute)
+    events.push(RareEvent { at: next_collision(night, species.trigger, from), species })
   }
 
   events
@@ -59,8 +60,8 @@ fn delivered_by_minute() -> List<Int> {
   totals
 }
 
-fn next_collision(night: Night, trigger: Trigger, minute: Int) -> Tick {
-  var at: Tick = minute * ticks_per_minute
+fn next_collision(night: Night, trigger: Trigger, from: Tick) -> Tick {
+  var at: Tick = from
   while night.crossing(at) != :collision(trigger) { at += 1 }
   at
 }

@@ -1,12 +1,15 @@
-// One gauge's glowing trace, over the faint one of the untouched night.
+// One gauge's glowing trace, over the faint one of the untouched night. Once the shift has been
+// played to its end, the part of her run that lies past the playhead shows dimly too.
 import ./clock { Tick, night_minutes, night_ticks }
+import ./playback
 
 // How far across a trace a moment is, in percent.
 pub fn across(moment: Tick) -> F64 { 100.0 * F64(moment) / F64(night_ticks) }
 
 // The drawing's own units are minutes across and the gauge's units up, so each point is a reading.
 pub view Trace(label: Str, mine: [F64], untouched: [F64], full_scale: Int) {
-  live line = points(mine)
+  live line = points(mine[..playback.minute])
+  live whole_night = points(mine)
   live ghost = points(untouched)
 
   <svg
@@ -17,8 +20,9 @@ pub view Trace(label: Str, mine: [F64], untouched: [F64], full_scale: Int) {
   >
     <g transform="matrix(1 0 0 -1 0 {full_scale})">
       <polyline class="untouched" points={@ghost}/>
-      if not mine.is_empty() {
-        <polygon class="wash" points="1,0 {@line} {mine.size},0"/>
+      if playback.has_reached_dawn { <polyline class="ahead" points={@whole_night}/> }
+      if playback.minute > 0 {
+        <polygon class="wash" points="1,0 {@line} {playback.minute},0"/>
         <polyline class="glow" points={@line}/>
         <polyline class="mine" points={@line}/>
       }
