@@ -1,6 +1,7 @@
 // Trigger Shift Replay: a practice night at the trigger desk of an invented detector.
 import widgets/tooltips
 import ./debrief { Debrief }
+import ./event_display { EventDisplay }
 import ./lanes { Lanes }
 import ./ledger { Goals, Ledger }
 import ./load_meter { LoadMeter }
@@ -27,7 +28,7 @@ view Page() {
     <div class="desk"><Transport/><Notice/><LoadMeter/></div>
     <div class="wall">
       <Lanes/>
-      <aside><Ledger/><Goals/></aside>
+      <aside><EventDisplay/><Goals/><Ledger/></aside>
     </div>
     if playback.has_reached_dawn { <Debrief/> }
     <div class="logs"><Calls/><Changes/></div>

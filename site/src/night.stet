@@ -1,5 +1,5 @@
 // An invented night of collisions. Nothing that the trainee does can change it.
-import ./clock { Tick, night_minutes, ticks_per_minute }
+import ./clock { Tick, night_minutes, night_ticks, ticks_per_minute }
 import ./dice
 import ./mishaps { Mishap }
 import ./triggers { Trigger, trigger_count }
@@ -89,6 +89,15 @@ pub fn Night.crossing(self, at: Tick) -> Crossing {
   }
 
   if rolled < rates.dull_rate { :dull } else { :empty }
+}
+
+// The first tick, from `from` on, in which a trigger fires.
+pub fn Night.next_firing(self, from: Tick) -> (Tick, Trigger)? {
+  for at in from..night_ticks {
+    if @crossing(at).trigger() is some(trigger) { return (at, trigger) }
+  }
+
+  none
 }
 
 pub fn Crossing.trigger(self) -> Trigger? {

@@ -1,0 +1,30 @@
+import test_tabs { css, open_tab }
+import ./model
+import ./night { Night }
+import ./screen { go_to_minute }
+
+with test_tabs
+
+test "a lost rare event is pictured with the full buffer that it met" {
+  tab = open_tab("/")
+  tab.click("Run to the end of the shift")
+  expect tab.is_visible("The beam is off")
+  tab.click("Fourfold Wisp at 22:32:04, lost")
+  expect tab.texts(css(".caption span")) == ["Fourfold Wisp", "Lost"]
+  expect tab.count(css("path.track")) == 4
+  expect tab.count(css(".full .taken")) == 12 and tab.count(css(".taken.tint-soft")) == 4
+}
+
+test "the display shows the next event to fire a trigger, with its fate" {
+  tab = open_tab("/")
+  entries = model.run(Night(1), [], 300 * 600)
+  for minute in [0, 50, 150, 151, 230, 280] {
+    go_to_minute(tab, minute)
+    ahead = entries[minute * 600..]
+    next = ahead.first_where(it => it.crossing.trigger() is not none) else panic("nothing fires")
+    name = if next.crossing is :collision(trigger) { trigger.label } else { "Noise" }
+    expect tab.texts(css(".caption span")) == [name, next.fate?.label else ""]
+    expect tab.count(css(".taken")) == next.waiting
+    expect (tab.count(css(".noise")) > 0) == (minute is 150 | 151)
+  }
+}
