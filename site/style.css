@@ -19,12 +19,12 @@
   --untouched: #8596ab73;
 
   /* These bring Stet's own parts into the room's colors. */
-  --background: #0a1018;
-  --card: #0a1018;
-  --popover: #131d2a;
-  --secondary: #1b2838;
-  --muted: #131d2a;
-  --accent: #1b2838;
+  --background: light-dark(white, #0a1018);
+  --card: light-dark(white, #0a1018);
+  --popover: light-dark(white, #131d2a);
+  --secondary: light-dark(white, #1b2838);
+  --muted: light-dark(white, #131d2a);
+  --accent: light-dark(white, #1b2838);
   --border: #1d2938;
 }
 

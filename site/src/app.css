@@ -1,10 +1,5 @@
 main { display: grid; grid-template-columns: minmax(0, 1fr); gap: var(--gutter); max-width: 104rem; margin: 0 auto; padding: 0.75rem 1rem 1.5rem; background: none }
 
-header { display: flex; flex-wrap: wrap; align-items: center; gap: 0.25rem 1rem }
-header h1 { margin: 0; font-size: 1.25rem; letter-spacing: 0 }
-header label { font-size: 0.8125rem }
-header p { flex: 1 1 18rem; margin: 0; font-size: 0.8125rem; color: var(--dim) }
-
 .desk { display: grid; grid-template-columns: 23rem minmax(0, 1fr) 20.5rem; gap: var(--gutter) }
 .wall { display: grid; grid-template-columns: minmax(0, 1fr) 20.5rem; gap: var(--gutter) }
 .logs { display: grid; grid-template-columns: repeat(auto-fit, minmax(18rem, 1fr)); gap: var(--gutter) }

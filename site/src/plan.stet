@@ -17,6 +17,18 @@ spec fn may_precede(a: Change, b: Change) -> Bool {
 
 pub fn Plan.new() -> Plan { Plan {} }
 
+// Rebuilds a plan from saved changes. Unlike `set`, this keeps one that repeats the prescale before
+// it, since that would matter again if the trainee put another change between the two.
+pub fn Plan.restored(changes: [Change]) -> Plan {
+  var plan = Plan()
+  for change in changes {
+    plan.take_back(change)
+    plan.insert(change)
+  }
+
+  plan
+}
+
 fn Change.is_made_by(self, trigger: Trigger, at: Tick) -> Bool { @trigger == trigger and @at <= at }
 
 // The prescale that's in force in a tick.
@@ -53,7 +65,14 @@ pub fn Plan.set(edit self, change: Change) {
   }
 
   @take_back(change)
-  if @prescale(change.trigger, change.at) == change.prescale { return }
+  if @prescale(change.trigger, change.at) != change.prescale { @insert(change) }
+}
+
+fn Plan.insert(edit self, change: Change) {
+  proved require every other in @changes {
+    other.at != change.at or other.trigger != change.trigger
+  }
+
   position = @changes.find_where(other => other.at > change.at) else @changes.size
   @changes.insert(position, change)
 }

@@ -27,3 +27,12 @@ test "taking a change back leaves the others" {
   plan.take_back(jet(200, 5))
   expect plan.changes == [jet(100, 3), muon]
 }
+
+test "a restored plan keeps a change that repeats the one before it" {
+  plan = plan_of([jet(200, 5), jet(100, 5)])
+  expect plan.changes.size == 2 and Plan.restored(plan.changes) == plan
+}
+
+test "any plan can be restored from its changes" (changes: List<Change>) {
+  expect Plan.restored(plan_of(changes).changes) == plan_of(changes)
+}

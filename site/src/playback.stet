@@ -2,6 +2,7 @@
 import ./calls
 import ./clock { Tick, moved, night_ticks, ticks_per_minute, ticks_per_second }
 import ./hindsight
+import ./saving { Bookmark }
 import ./shift
 
 // `rate` is how many ticks go by in a second of playback.
@@ -15,22 +16,23 @@ pub table Speed | label: Str  | rate: Int {
 // A hidden tab gets no frames, and the night shouldn't run on unwatched.
 const longest_frame_ms = 250.0
 
-pub var now: Tick = 0
+pub var now: Tick = saving.progress(saving.last_night()).bookmark.at
 pub var is_playing = false
 pub var speed = Speed.usual
 pub var stops_at_alarms = true
 
 // This stays true through a rewind, since what has been revealed can't be unseen.
-pub var has_reached_dawn = false
+pub var has_reached_dawn = saving.progress(saving.last_night()).bookmark.has_reached_dawn
 
 pub live minute = @now / ticks_per_minute
 pub live is_over = @now == night_ticks
 
 pub fn toggle() {
-  @is_playing = not @is_playing and not @is_over
+  if @is_playing or @is_over { return pause() }
+  @is_playing = true
 
   // A chosen event would cover the alarms that playback stops for.
-  if @is_playing { hindsight.close() }
+  hindsight.close()
 }
 
 pub fn set_speed(chosen: Speed) { @speed = chosen }
@@ -44,6 +46,24 @@ pub fn pause_at(moment: Tick) {
     @has_reached_dawn = true
     hindsight.close()
   }
+
+  save_bookmark()
+}
+
+pub fn pause() { pause_at(@now) }
+
+// Goes to where a night was left.
+pub fn resume(bookmark: Bookmark) {
+  hindsight.close()
+  @has_reached_dawn = bookmark.has_reached_dawn
+  pause_at(bookmark.at)
+}
+
+fn save_bookmark() {
+  saving.save_bookmark(shift.night.number, Bookmark {
+    at: @now,
+    has_reached_dawn: @has_reached_dawn,
+  })
 }
 
 pub fn skip(minutes: Int) { pause_at(moved(@now, minutes * ticks_per_minute)) }
@@ -56,6 +76,15 @@ fn advance(ticks: Int) {
     pause_at(next)
   } else {
     @now = next
+  }
+}
+
+task keep_place {
+  run while @is_playing
+
+  loop {
+    await sleep(1s)
+    save_bookmark()
   }
 }
 

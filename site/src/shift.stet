@@ -1,23 +1,52 @@
-// The shift that's on the screen.
+// The shift that's on the screen: which night it is, and what the trainee has changed in it.
 import ./calls
-import ./night { Night }
+import ./night { Night, NightNumber }
 import ./plan { Change, Plan }
 import ./playback
 import ./replay { Replay }
+import ./saving { Bookmark }
 import ./triggers { Prescale, Trigger }
 
-pub var replay = Replay(Night(1), Plan())
+pub var replay = saved_replay(saving.last_night())
 
 pub live night = @replay.night
-
 pub live plan = @replay.plan
 pub live crew_calls = calls.of_night(@night)
 pub live detector = @replay.at(playback.now)
 pub live untouched = Replay(@night, Plan())
 
+fn saved_replay(number: NightNumber) -> Replay {
+  Replay(Night(number), Plan.restored(saving.progress(number).changes))
+}
+
 // Changes a prescale from the playhead on.
 pub fn set_prescale(trigger: Trigger, prescale: Prescale) {
   @replay.set(Change { at: playback.now, trigger, prescale })
+  saving.save_changes(@night.number, @plan.changes)
 }
 
-pub fn take_back(change: Change) { @replay.take_back(change) }
+pub fn take_back(change: Change) {
+  @replay.take_back(change)
+  saving.save_changes(@night.number, @plan.changes)
+}
+
+pub fn open(number: NightNumber) {
+  playback.pause()
+  @replay = saved_replay(number)
+  playback.resume(saving.progress(number).bookmark)
+}
+
+pub fn start_over() {
+  @replay = copy @untouched
+  saving.save_changes(@night.number, [])
+  playback.resume(Bookmark {})
+}
+
+// Takes on what another tab has changed in this night, so that the next save here doesn't erase it.
+task catch_up {
+  restart on saving.saves_by_other_tabs
+
+  if saving.progress(@night.number).changes != @plan.changes {
+    @replay = saved_replay(@night.number)
+  }
+}

@@ -1,0 +1,40 @@
+// The page's title, and the choices that apply to a whole night.
+import widgets/dialog
+import ./night { night_count }
+import ./playback
+import ./shift
+
+pub view Masthead() {
+  <header>
+    <h1>"Trigger Shift Replay"</h1>
+    <p>"A night at the Lantern detector. Every trigger, rate and particle here is fictional."</p>
+    <label>
+      <input
+        type="checkbox"
+        role="switch"
+        checked={playback.stops_at_alarms}
+        on.change={playback.set_stops_at_alarms(checked)}
+      />
+      "Pause at alarms"
+    </label>
+    <select aria-label="Night" value={shift.night.number} on.change={shift.open(value)}>
+      for number in 1..=night_count { <option value="{number}">"Night {number}"</option> }
+    </select>
+    <button class="ghost small" on.click={start_over()}>"Start over"</button>
+  </header>
+}
+
+action start_over() {
+  skip if running
+
+  playback.pause()
+  detail = "Your changes to this night will be erased, and its rare events hidden again."
+  if await dialog.confirm(
+    "Start this night over?",
+    detail: detail,
+    accept: "Erase and start over",
+    is_destructive: true,
+  ) {
+    shift.start_over()
+  }
+}

@@ -1,0 +1,82 @@
+import test_tabs { css, open_tab, wait }
+import ./screen { go_to_minute, text_of, trace_of }
+
+with test_tabs
+
+test "a reload brings back the night, the changes, the playhead and the reveal" {
+  tab = open_tab("/")
+  tab.type("Night", "Night 3")
+  tab.click("Jet: keep 1 in 3")
+  tab.click("Run to the end of the shift")
+  go_to_minute(tab, 200)
+  before = tab.screen()
+  tab.reload()
+  expect tab.screen() == before and tab.count(css(".mark")) == 40
+}
+
+test "a reload during playback comes back paused, near where it was" {
+  tab = open_tab("/")
+  tab.click("Play")
+  wait(2500ms)
+  tab.reload()
+  expect "22:07" < text_of(tab, "#clock") < "22:11" and tab.is_visible("Play")
+}
+
+test "each night has its own changes and its own secrets" {
+  tab = open_tab("/")
+  first_night = trace_of(tab, "muon", "untouched")
+  tab.click("Jet: keep 1 in 3")
+  tab.click("Run to the end of the shift")
+  go_to_minute(tab, 60)
+  tab.click("Play")
+  tab.type("Night", "Night 2")
+  wait(1s)
+  expect text_of(tab, "#clock") == "22:00:00" and tab.count(css(".mark, .flag")) == 0
+  expect trace_of(tab, "muon", "untouched") != first_night
+  tab.type("Night", "Night 1")
+  expect text_of(tab, "#clock").starts_with("23:00") and tab.texts(css(".flag")) == ["1:3"]
+  expect tab.count(css(".mark")) == 40
+}
+
+test "starting over asks first, and then erases the night for good" {
+  tab = open_tab("/")
+  tab.click("Jet: keep 1 in 3")
+  tab.click("Run to the end of the shift")
+  tab.click("Start over")
+  tab.click("Cancel")
+  expect tab.count(css(".mark, .flag")) == 41
+  tab.click("Start over")
+  tab.click("Erase and start over")
+  expect text_of(tab, "#clock") == "22:00:00" and tab.count(css(".mark, .flag")) == 0
+  tab.reload()
+  expect text_of(tab, "#clock") == "22:00:00" and tab.count(css(".mark, .flag")) == 0
+}
+
+test "two tabs on one night keep each other's changes" {
+  (first, second) = (open_tab("/"), open_tab("/"))
+  first.click("Play")
+  first.click("Jet: keep 1 in 3")
+  second.click("Muon: keep 1 in 2")
+  second.click("Soft: keep 1 in 5")
+  wait(1500ms)
+  first.click("Take back the Soft change at 22:00:00")
+  expect first.texts(css(".flag")) == ["1:3", "1:2"]
+    and second.texts(css(".flag")) == ["1:3", "1:2"]
+  expect text_of(second, "#clock") == "22:00:00"
+}
+
+test "a save that makes no sense gives a fresh night" {
+  tab = open_tab("/")
+  tab.store(:local, "shifts", each("nonsense", `{"last_night": 99}`))
+  tab.reload()
+  expect tab.value("Night") == "1" and text_of(tab, "#clock") == "22:00:00"
+}
+
+test "the shift goes on when the browser has no room to save it" {
+  tab = open_tab("/")
+  tab.set_storage_full(true)
+  tab.click("Jet: keep 1 in 3")
+  tab.click("Play")
+  wait(1500ms)
+  expect tab.texts(css(".flag")) == ["1:3"] and tab.is_visible("Pause")
+}
