@@ -1,8 +1,11 @@
 // Trigger Shift Replay: a practice night at the trigger desk of an invented detector.
 import widgets/dialog
+import widgets/shortcuts
 import widgets/tooltips
 import ./debrief { Debrief }
 import ./event_display { EventDisplay }
+import ./guide { Guide }
+import ./keys
 import ./lanes { Lanes }
 import ./ledger { Goals, Ledger }
 import ./load_meter { LoadMeter }
@@ -12,9 +15,27 @@ import ./notice { Notice }
 import ./playback
 import ./transport { Transport }
 
+var shows_guide = false
+var listener = shortcuts.Listener()
+
+fn press(event: KeyEvent) {
+  shortcut = @listener.press(event, keys.commands) else return
+  match shortcut {
+    :toggle => playback.toggle()
+    :rewind => playback.skip(-10)
+    :forward => playback.skip(10)
+    :guide => open_guide()
+  }
+}
+
+fn open_guide() {
+  playback.pause()
+  @shows_guide = true
+}
+
 view Page() {
-  <main id="top" class="dark">
-    <Masthead/>
+  <main id="top" class="dark" on.keydown={press(event)}>
+    <Masthead on.help={open_guide()}/>
     <div class="desk"><Transport/><Notice/><LoadMeter/></div>
     <div class="wall">
       <Lanes/>
@@ -22,6 +43,7 @@ view Page() {
     </div>
     if playback.has_reached_dawn { <Debrief/> }
     <div class="logs"><Calls/><Changes/></div>
+    if @shows_guide { <Guide on.close={@shows_guide = false}/> }
     <dialog.ConfirmDialog/>
     <tooltips.Tooltips/>
   </main>

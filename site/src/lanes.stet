@@ -59,7 +59,7 @@ view Lane(gauge: Gauge, name: Literal, label: Str, unit: Str, children: view()) 
 
   <div id="lane-{name}" class="lane tint-{name}">
     <div class="heading">
-      <h3>{label}</h3>
+      <h3 data-tip={if gauge is :rate(trigger) { trigger.purpose } else { none }}>{label}</h3>
       <p class="figure"><b>{@latest else "–"}</b>{unit}</p>
       <div class="detail">children()</div>
     </div>

@@ -4,7 +4,7 @@ import ./night { night_count }
 import ./playback
 import ./shift
 
-pub view Masthead() {
+pub view Masthead(on.help) {
   <header>
     <h1>"Trigger Shift Replay"</h1>
     <p>"A night at the Lantern detector. Every trigger, rate and particle here is fictional."</p>
@@ -21,6 +21,7 @@ pub view Masthead() {
       for number in 1..=night_count { <option value="{number}">"Night {number}"</option> }
     </select>
     <button class="ghost small" on.click={start_over()}>"Start over"</button>
+    <button class="small" on.click={on.help()}>"How it works"</button>
   </header>
 }
 
