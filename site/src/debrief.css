@@ -17,3 +17,4 @@ section { display: grid; grid-template-columns: minmax(0, 1fr); gap: 0.625rem }
 
 .link { font-family: var(--mono) }
 .fate { color: var(--tint); font-weight: 600 }
+.reason { white-space: normal }

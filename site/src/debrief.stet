@@ -83,6 +83,7 @@ view Events() {
         </button>
         "mine" => <span class="fate tint-{row.mine.name}">{row.mine.label}</span>
         "untouched" => <span class="muted">{row.untouched.label}</span>
+        "reason" => <span class="reason">{row.reason}</span>
         else => "{@table.cell_text(row, field)}"
       }
     }

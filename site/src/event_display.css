@@ -1,4 +1,4 @@
-section { display: flex; flex: 1; flex-direction: column; gap: 0.375rem; min-height: 18rem }
+section { display: flex; flex: 1; flex-direction: column; gap: 0.375rem; min-height: 14rem }
 svg { flex: 1 1 0; width: 100%; min-height: 0 }
 circle, path { fill: none }
 
@@ -22,3 +22,7 @@ circle, path { fill: none }
 .slot { flex: 1; height: 1rem; border-radius: 2px; background: var(--well) }
 .taken { background: var(--tint); box-shadow: 0 0 6px color-mix(in srgb, var(--tint) 50%, transparent) }
 .noise { background: repeating-linear-gradient(135deg, var(--tint) 0 2px, var(--well) 2px 5px) }
+
+@media (max-width: 44rem) {
+  section { min-height: 19rem }
+}

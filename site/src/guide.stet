@@ -37,7 +37,9 @@ pub view Guide(on.close) {
 view Fates() {
   <ol>
     <li class="tint-rejected">"If it fires no trigger, it's " <b>"rejected"</b>"."</li>
-    <li class="tint-skipped">"A prescale keeps one in so many of a trigger's events. The rest are " <b>"skipped"</b>"."</li>
+    <li class="tint-skipped">
+      "A prescale keeps one in so many of a trigger's events. The rest are " <b>"skipped"</b>"."
+    </li>
     <li class="tint-lost">
       "The buffer has {buffer_size} slots, and the readout empties {full_readout_rate} a minute. "
       "While it's full the detector is dead, and an event that arrives is " <b>"lost"</b>"."

@@ -21,6 +21,7 @@ pub live chosen = @mine.first_where(sighting => sighting.at == @chosen_tick)
 pub fn jump_to(at: Tick) {
   @chosen_tick = at
   playback.pause_at(at)
+  Window.scroll_into_view("notice")
 }
 
 pub fn close() { @chosen_tick = none }

@@ -2,7 +2,7 @@
 
 .axis, .lane { display: grid; grid-template-columns: 14.5rem minmax(0, 1fr); column-gap: 1.5rem }
 .axis { align-items: center; padding-bottom: 0.25rem }
-.lane { flex: 1; min-height: 4.125rem; border-top: 1px solid var(--rule) }
+.lane { flex: 1; min-height: 3.375rem; border-top: 1px solid var(--rule) }
 
 .legend { grid-row: span 2; display: flex; gap: 1rem; margin: 0; font-size: 0.75rem; color: var(--dim) }
 .legend span::before { content: ""; display: inline-block; width: 1rem; height: 2px; margin-right: 0.375rem; vertical-align: middle }
@@ -31,11 +31,13 @@
 .scale { position: absolute; top: 2px; left: calc(100% + 0.375rem); font: 0.625rem var(--mono); color: var(--dim); white-space: nowrap }
 
 .rare .heading { align-items: center }
-.rare .plot { cursor: auto }
+.rare { min-height: 4.125rem }
+.rare .plot { min-height: 4rem; cursor: auto }
 
 @media (max-width: 44rem) {
   .lanes { padding-right: 2rem }
   .axis, .lane { grid-template-columns: minmax(0, 1fr); row-gap: 0.375rem; padding-block: 0.375rem }
+  .lane { flex: none }
   .hours span:nth-child(even) { visibility: hidden }
   .plot { height: 3.5rem }
 }

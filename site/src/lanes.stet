@@ -26,7 +26,7 @@ pub view Lanes() {
     </Lane>
     <div id="lane-rare" class="lane rare">
       <div class="heading"><h3>"Rare events"</h3><RareKey/></div>
-      <div class="plot"><RareMarks/><Playhead/></div>
+      <div class="plot"><Playhead/><RareMarks/></div>
     </div>
   </section>
 }
@@ -59,7 +59,9 @@ view Lane(gauge: Gauge, name: Literal, label: Str, unit: Str, children: view()) 
 
   <div id="lane-{name}" class="lane tint-{name}">
     <div class="heading">
-      <h3 data-tip={if gauge is :rate(trigger) { trigger.purpose } else { none }}>{label}</h3>
+      <h3 data-tip={if gauge is :rate(trigger) { trigger.purpose } else { none }}>
+        {label}
+      </h3>
       <p class="figure"><b>{@latest else "–"}</b>{unit}</p>
       <div class="detail">children()</div>
     </div>

@@ -8,20 +8,22 @@ pub view Masthead(on.help) {
   <header>
     <h1>"Trigger Shift Replay"</h1>
     <p>"A night at the Lantern detector. Every trigger, rate and particle here is fictional."</p>
-    <label>
-      <input
-        type="checkbox"
-        role="switch"
-        checked={playback.stops_at_alarms}
-        on.change={playback.set_stops_at_alarms(checked)}
-      />
-      "Pause at alarms"
-    </label>
-    <select aria-label="Night" value={shift.night.number} on.change={shift.open(value)}>
-      for number in 1..=night_count { <option value="{number}">"Night {number}"</option> }
-    </select>
-    <button class="ghost small" on.click={start_over()}>"Start over"</button>
-    <button class="small" on.click={on.help()}>"How it works"</button>
+    <div class="options">
+      <label>
+        <input
+          type="checkbox"
+          role="switch"
+          checked={playback.stops_at_alarms}
+          on.change={playback.set_stops_at_alarms(checked)}
+        />
+        "Pause at alarms"
+      </label>
+      <select aria-label="Night" value={shift.night.number} on.change={shift.open(value)}>
+        for number in 1..=night_count { <option value="{number}">"Night {number}"</option> }
+      </select>
+      <button class="ghost small" on.click={start_over()}>"Start over"</button>
+      <button class="small" on.click={on.help()}>"How it works"</button>
+    </div>
   </header>
 }
 

@@ -71,12 +71,18 @@ pub fn skip(minutes: Int) { pause_at(moved(@now, minutes * ticks_per_minute)) }
 fn advance(ticks: Int) {
   next = moved(@now, ticks)
   if @stops_at_alarms and calls.next_alarm(shift.crew_calls, @now, next) is some(alarm) {
-    pause_at(alarm)
+    interrupt(alarm)
   } else if next == night_ticks {
-    pause_at(next)
+    interrupt(next)
   } else {
     @now = next
   }
+}
+
+// When playback stops by itself, the banner says why, and on a phone that may be out of sight.
+fn interrupt(moment: Tick) {
+  pause_at(moment)
+  Window.scroll_into_view("notice")
 }
 
 task keep_place {
