@@ -22,6 +22,7 @@
 
 .plot {
   position: relative;
+  contain: layout size;
   cursor: pointer;
   background: linear-gradient(90deg, var(--rule) 1px, transparent 0) 0 0 / 12.5% 100%;
   box-shadow: 1px 0 var(--rule);

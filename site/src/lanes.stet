@@ -54,7 +54,6 @@ view Hours() {
 view Lane(gauge: Gauge, name: Literal, label: Str, unit: Str, children: view()) {
   live mine = gauges.readings(shift.replay, gauge)
   live latest = @mine[..playback.minute].last()?.to_fixed(if gauge == :buffer { 1 } else { 0 })
-  live untouched = gauges.readings(shift.untouched, gauge)
   live full_scale = gauges.full_scale(shift.untouched, gauge)
 
   <div id="lane-{name}" class="lane tint-{name}">
@@ -66,12 +65,7 @@ view Lane(gauge: Gauge, name: Literal, label: Str, unit: Str, children: view()) 
       <div class="detail">children()</div>
     </div>
     <div class="plot" role="presentation" on.click={pause_at_pointer(event)}>
-      <Trace
-        label="{label} through the night"
-        mine={@mine}
-        untouched={@untouched}
-        full_scale={@full_scale}
-      />
+      <Trace gauge={gauge} label="{label} through the night" full_scale={@full_scale}/>
       <span class="scale" aria-hidden="true">"{@full_scale}"</span>
       if gauge is :rate(trigger) { <ChangeFlags trigger={trigger}/> }
       <Playhead/>
