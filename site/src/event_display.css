@@ -9,7 +9,7 @@ circle, path { fill: none }
 .strokes { stroke: var(--tint); filter: drop-shadow(0 0 3px var(--tint)) }
 .debris { stroke: var(--dim); stroke-width: 0.5 }
 .track { stroke-width: 1 }
-.tower { stroke-width: 4.6 }
+.hit { stroke-width: 4.6 }
 .unseen { stroke-width: 1.4; stroke-dasharray: 4 3 }
 
 /* The caption sits in the empty corners under the round picture. */

@@ -13,14 +13,14 @@ pub const outer_edge = 98.0
 // A broken channel is always in the same place.
 const noise_angle = -0.9
 
-pub type Pen = debris | track | tower | unseen
+pub type Pen = debris | track | hit | unseen
 pub data Stroke { pen: Pen, path: Text }
 
 // The same tick always gets the same picture.
 pub fn of_event(crossing: Crossing, at: Int, is_rare: Bool) -> List<Stroke> {
   var rng = random.new(at)
   :collision(trigger) =
-    crossing else return [tower(noise_angle, 1.0), tower(noise_angle + 0.1, rng.float())]
+    crossing else return noise(crossing, edit rng)
 
   var strokes = List<Stroke>()
   for _ in 0..12 + rng.below(10) {
@@ -36,6 +36,12 @@ pub fn of_event(crossing: Crossing, at: Int, is_rare: Bool) -> List<Stroke> {
   }
 
   strokes
+}
+
+// A false alarm is a hit with no tracks leading to it.
+fn noise(crossing: Crossing, edit rng: Rng) -> List<Stroke> {
+  if crossing == :false_alarm(:muon) { return [hit(noise_angle, calorimeter_edge + 4.0, outer_edge)] }
+  [tower(noise_angle, 1.0), tower(noise_angle + 0.1, rng.float())]
 }
 
 // A rare event looks like several of its trigger's common ones at once.
@@ -75,10 +81,11 @@ fn curve(pen: Pen, angle: F64, radius: F64, bend: F64) -> Stroke {
 // A deposit in the calorimeter, where an energy of 1 fills its depth.
 fn tower(angle: F64, energy: F64) -> Stroke {
   base = tracker_edge + 4.0
-  Stroke {
-    pen: :tower,
-    path: "M{point(angle, base)}L{point(angle, base + energy * (calorimeter_edge - base))}",
-  }
+  hit(angle, base, base + energy * (calorimeter_edge - base))
+}
+
+fn hit(angle: F64, inner: F64, outer: F64) -> Stroke {
+  Stroke { pen: :hit, path: "M{point(angle, inner)}L{point(angle, outer)}" }
 }
 
 fn point(angle: F64, radius: F64) -> Text {
