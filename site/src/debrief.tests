@@ -2,7 +2,7 @@ import test_tabs { css, open_tab }
 import ./model
 import ./night { Night }
 import ./plan { Change }
-import ./screen { text_of }
+import ./screen { style_number, text_of }
 
 with test_tabs
 
@@ -33,6 +33,12 @@ test "the debrief compares her night with the untouched one" {
     "{fates.count(it => it.1 == :recorded)} recorded",
     "{fates.count(it => it.1 == :lost)} lost",
   ]
+  expect style_number(tab, ".parts .tint-skipped") == F64(fates.count(it => it.0 == :skipped))
+  for i, reason in tab.texts(css(".reason")) {
+    expect reason.starts_with("The buffer was full") == (fates[i].0 == :lost)
+    expect (reason == "Your prescale kept only 1 in 2 Photon events.") == (fates[i].0 == :skipped)
+  }
+
   expect tab.texts(css("td .fate")) == fates.map(it => "{it.0.label}")
   expect tab.texts(css("td .muted")) == fates.map(it => "{it.1.label}")
 }

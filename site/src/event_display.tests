@@ -1,6 +1,7 @@
 import test_tabs { css, open_tab }
 import ./model
 import ./night { Night }
+import ./plan { Change }
 import ./screen { go_to_minute }
 
 with test_tabs
@@ -17,7 +18,13 @@ test "a lost rare event is pictured with the full buffer that it met" {
 
 test "the display shows the next event to fire a trigger, with its fate" {
   tab = open_tab("/")
-  entries = model.run(Night(1), [], 300 * 600)
+  tab.click("Jet: keep 1 in 50")
+  tab.click("Photon: keep 1 in 2")
+  changes = [
+    Change { at: 0, trigger: :jet, prescale: 50 },
+    Change { at: 0, trigger: :photon, prescale: 2 },
+  ]
+  entries = model.run(Night(1), changes, 300 * 600)
   for minute in [0, 50, 150, 151, 230, 280] {
     go_to_minute(tab, minute)
     ahead = entries[minute * 600..]

@@ -3,7 +3,7 @@ import ./clock { exact_time }
 import ./model
 import ./night { Night }
 import ./plan { Change }
-import ./screen { go_to_minute, text_of }
+import ./screen { go_to_minute, style_number, text_of }
 import ./tally { Fate }
 
 with test_tabs
@@ -42,6 +42,7 @@ test "each rare event is marked with its fate, and a click jumps to its moment" 
     expect text_of(tab, "#clock") == exact_time(event.at)
     expect text_of(tab, "#notice h2") == "{exact_time(event.at)} A {event.species.label} was {fate}"
     expect tab.count(css(".mark.tint-{fate}[aria-pressed=true]")) == 1
+    expect (style_number(tab, ".mark[aria-pressed=true]") - F64(event.at) / 2880.0).abs() < 0.001
   }
 }
 

@@ -53,3 +53,23 @@ test "her run shows past the playhead only once she has seen the night through" 
   tab.click("Back to 22:00")
   expect trace_of(tab, "jet", "ahead") == whole_night
 }
+
+test "a trigger's scale has room for its busiest minute with no prescale" {
+  tab = open_tab("/")
+  entries = model.run(Night(1), [], 288_000)
+  busiest = entries.chunks(600)
+      .map(minute => minute.count(it => it.crossing == :collision(:soft)))
+      .max()
+    else 0
+  expect text_of(tab, "#lane-soft .scale") == "{busiest.ceil_div(10) * 10}"
+}
+
+test "a trace is drawn with its full scale at the top and zero at the bottom" {
+  set_time_limit(2m)
+  tab = open_tab("/")
+  frame = tab.bounding_box(css("#lane-beam svg"))
+  beam = tab.bounding_box(css("#lane-beam .untouched"))
+
+  // The beam falls from 100% to 35%. The line's own width may add a pixel or two.
+  expect (beam.y - frame.y).abs() < 2.0 and (beam.height - 0.65 * frame.height).abs() < 2.0
+}

@@ -2,7 +2,7 @@ import test_tabs { css, open_tab }
 import ./model
 import ./night { Night }
 import ./plan { Change }
-import ./screen { go_to_minute, text_of }
+import ./screen { go_to_minute, style_number, text_of }
 
 with test_tabs
 
@@ -25,6 +25,8 @@ test "the totals count each event once, even after a rewind" {
 
   tenths = mine.count(it => it.waiting == 12).ceil_div(60)
   soft = mine.count(it => it.crossing == :collision(:soft) and it.fate == Fate.recorded)
+  expect style_number(tab, ".tint-dead .bar span") == (F64(tenths) / 2.4).round_to(1)
+  expect style_number(tab, ".tint-soft .bar span") == (F64(soft) / 105.0).round_to(1)
   expect tab.texts(css("#goals .figure"))
     == ["{tenths / 10}.{tenths % 10} / 24 min", "{soft.with_commas()} / 10,500"]
 }
@@ -44,4 +46,15 @@ test "prescaling everything away has no dead time, and misses the calibration" {
   expect tab.count(css(".verdict")) == 0
   tab.click("Run to the end of the shift")
   expect tab.texts(css(".verdict")) == ["met", "missed"]
+}
+
+test "the dead time goal is missed in the minute that passes 24 dead minutes" {
+  tab = open_tab("/")
+  entries = model.run(Night(1), [], 200 * 600)
+  var minute = 0
+  while entries[..minute * 600].count(it => it.waiting == 12) <= 24 * 600 { minute += 1 }
+  go_to_minute(tab, minute - 1)
+  expect tab.count(css(".verdict")) == 0
+  go_to_minute(tab, minute)
+  expect tab.texts(css(".verdict")) == ["missed"]
 }

@@ -2,7 +2,7 @@ import test_tabs { css, open_tab, wait }
 import ./model
 import ./night { Night }
 import ./plan { Change }
-import ./screen { go_to_minute, text_of, trace_of }
+import ./screen { go_to_minute, style_number, text_of, trace_of }
 
 with test_tabs
 
@@ -20,7 +20,7 @@ test "a change bends her trace from that moment on, and leaves the faint one alo
   expect trace_of(tab, "jet", "mine")[..24] == untouched[..24]
   expect trace_of(tab, "jet", "untouched") == untouched
   expect tab.texts(css(".flag")) == ["1:5"]
-  expect (tab.attribute(css("#lane-jet .flag"), "style") else "").contains("left: 5%")
+  expect style_number(tab, "#lane-jet .flag") == 5.0
 }
 
 test "the lit button follows the playhead, and a change after a rewind keeps later ones" {
@@ -58,8 +58,8 @@ test "the same choices draw the same night at any speed and frame rate" {
 test "the load meter answers each change at once" {
   tab = open_tab("/")
   expect tab.texts(css("#load p")) == ["148 of 100/min", "Overloaded. Raise a prescale."]
-  expect (tab.attribute(css("#load .tint-soft"), "style") else "").contains("width: 30")
-  expect (tab.attribute(css("#load .limit"), "style") else "").contains("left: 62.5%")
+  expect style_number(tab, "#load .tint-soft") == 30.0
+  expect style_number(tab, "#load .limit") == 62.5
   tab.click("Soft: keep 1 in 3")
   tab.click("Jet: keep 1 in 3")
   expect tab.texts(css("#load p")) == ["96 of 100/min", "Near the limit. Bursts will be lost."]

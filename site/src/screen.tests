@@ -15,3 +15,10 @@ pub fn text_of(tab: BrowserTab, selector: Str) -> Text {
 }
 
 pub fn go_to_minute(tab: BrowserTab, minute: Int) { tab.type("Time of night", "{minute}") }
+
+// The number in an element's one inline style, such as 62.5 for "left: 62.5%".
+pub fn style_number(tab: BrowserTab, selector: Str) -> F64 {
+  style = tab.attribute(css(selector), "style") else panic("the element has no style")
+  (_, some(value)) = style.cut(':') else panic("the style is empty")
+  value.replace("%", "").replace(";", "").trim().to_float() else panic("the style isn't a number")
+}

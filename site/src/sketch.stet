@@ -19,8 +19,7 @@ pub data Stroke { pen: Pen, path: Text }
 // The same tick always gets the same picture.
 pub fn of_event(crossing: Crossing, at: Int, is_rare: Bool) -> List<Stroke> {
   var rng = random.new(at)
-  :collision(trigger) =
-    crossing else return noise(crossing, edit rng)
+  :collision(trigger) = crossing else return noise(crossing, edit rng)
 
   var strokes = List<Stroke>()
   for _ in 0..12 + rng.below(10) {
@@ -40,7 +39,10 @@ pub fn of_event(crossing: Crossing, at: Int, is_rare: Bool) -> List<Stroke> {
 
 // A false alarm is a hit with no tracks leading to it.
 fn noise(crossing: Crossing, edit rng: Rng) -> List<Stroke> {
-  if crossing == :false_alarm(:muon) { return [hit(noise_angle, calorimeter_edge + 4.0, outer_edge)] }
+  if crossing == :false_alarm(:muon) {
+    return [hit(noise_angle, calorimeter_edge + 4.0, outer_edge)]
+  }
+
   [tower(noise_angle, 1.0), tower(noise_angle + 0.1, rng.float())]
 }
 
