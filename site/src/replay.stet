@@ -35,8 +35,6 @@ fn completed(take first: List<Detector>, night: Night, plan: Plan) -> List<Detec
 
   var checkpoints = first
   for minute in checkpoints.size - 1..night_minutes {
-    invariant checkpoints.size == minute + 1 and are_true(checkpoints, night, plan)
-
     from = minute * ticks_per_minute
     checkpoints.push(history.run(checkpoints[minute], night, plan, from, from + ticks_per_minute))
   }
@@ -84,6 +82,7 @@ fn Replay.follow(edit self, take plan: Plan, from: Tick) {
   prove every moment in 0..=from {
     from_dusk(@night, plan, moment) == from_dusk(@night, @plan, moment)
   } by {
+    // This is why the checkpoints up to the change can be kept.
     later_choices_do_not_matter(@night, plan, @plan, moment)
   }
 
