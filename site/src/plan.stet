@@ -6,22 +6,37 @@ import ./triggers { Prescale, Trigger }
 pub data Change { at: Tick, trigger: Trigger, prescale: Prescale }
 
 pub type Plan { pub readonly changes: List<Change> = [] }
-  // The changes are in order of time, and no trigger has two in one tick.
-  claim every later in 0..@changes.size {
-    every earlier in 0..later { may_precede(@changes[earlier], @changes[later]) }
+  claim are_in_order(@changes)
+
+// Whether changes are in order of time, and no trigger has two in one tick.
+spec fn are_in_order(changes: [Change]) -> Bool {
+  every later in 0..changes.size {
+    every earlier in 0..later { may_precede(changes[earlier], changes[later]) }
   }
+}
 
 spec fn may_precede(a: Change, b: Change) -> Bool {
   a.at < b.at or (a.at == b.at and a.trigger != b.trigger)
 }
 
-pub fn Plan.new() -> Plan { Plan {} }
+spec fn clash(a: Change, b: Change) -> Bool { a.at == b.at and a.trigger == b.trigger }
+
+pub fn Plan.new() -> Plan {
+  claim result.changes.is_empty()
+
+  Plan {}
+}
 
 // Rebuilds a plan from saved changes. Unlike `set`, this keeps one that repeats the prescale before
 // it, since that would matter again if the trainee put another change between the two.
 pub fn Plan.restored(changes: [Change]) -> Plan {
+  // Every plan's changes are in order, so every plan comes back just as it was.
+  claim if are_in_order(changes) { result.changes == changes }
+
   var plan = Plan()
-  for change in changes {
+  for i, change in changes {
+    invariant if are_in_order(changes) { plan.changes == changes[..i] }
+
     plan.take_back(change)
     plan.insert(change)
   }
@@ -31,8 +46,23 @@ pub fn Plan.restored(changes: [Change]) -> Plan {
 
 fn Change.is_made_by(self, trigger: Trigger, at: Tick) -> Bool { @trigger == trigger and @at <= at }
 
+// Whether a tick is the change's own, or comes after it and before its trigger's next in a plan.
+spec fn reaches(change: Change, at: Tick, plan: Plan) -> Bool {
+  change.at <= at and every other in plan.changes {
+    not (other.trigger == change.trigger and change.at < other.at <= at)
+  }
+}
+
 // The prescale that's in force in a tick.
 pub fn Plan.prescale(self, trigger: Trigger, at: Tick) -> Prescale {
+  claim every change in @changes {
+    if change.trigger == trigger and reaches(change, at, self) { result == change.prescale }
+  }
+
+  claim if every change in @changes { change.trigger != trigger or change.at > at } {
+    result == trigger.untouched_prescale()
+  }
+
   @latest(trigger, at)?.prescale else trigger.untouched_prescale()
 }
 
@@ -54,9 +84,36 @@ pub spec fn agree_before(a: Plan, b: Plan, until: Int) -> Bool {
   }
 }
 
+// Whether a change is in force until its trigger's next one, with every other prescale as it was.
+pub spec fn holds_until_next(change: Change, was: Plan, now: Plan) -> Bool {
+  every trigger: Trigger {
+    every at: Tick {
+      if trigger == change.trigger and reaches(change, at, was) {
+        now.prescale(trigger, at) == change.prescale
+      } else {
+        now.prescale(trigger, at) == was.prescale(trigger, at)
+      }
+    }
+  }
+}
+
+// Whether two plans list the same changes, leaving aside any for one change's trigger and tick.
+pub spec fn others_stay(change: Change, was: Plan, now: Plan) -> Bool {
+  every other: Change {
+    clash(other, change) or now.changes.has(other) == was.changes.has(other)
+  }
+}
+
+// Whether a plan lists nothing for a change's trigger and tick.
+pub spec fn is_gone(change: Change, plan: Plan) -> Bool {
+  every other in plan.changes { not clash(other, change) }
+}
+
 // Makes a change, in place of any other to the same trigger in the same tick. Later changes stay.
 pub fn Plan.set(edit self, change: Change) {
   claim @prescale(change.trigger, change.at) == change.prescale
+  claim holds_until_next(change, old self, self)
+  claim others_stay(change, old self, self)
   claim agree_before(self, old self, change.at)
   claim every other: Trigger {
     every at: Tick {
@@ -69,15 +126,16 @@ pub fn Plan.set(edit self, change: Change) {
 }
 
 fn Plan.insert(edit self, change: Change) {
-  proved require every other in @changes {
-    other.at != change.at or other.trigger != change.trigger
-  }
+  proved require is_gone(change, self)
+  claim @changes.has(change) and others_stay(change, old self, self)
 
   position = @changes.find_where(other => other.at > change.at) else @changes.size
   @changes.insert(position, change)
 }
 
 pub fn Plan.take_back(edit self, change: Change) {
+  claim is_gone(change, self)
+  claim others_stay(change, old self, self)
   claim agree_before(self, old self, change.at)
 
   @changes.retain(other => other.at != change.at or other.trigger != change.trigger)

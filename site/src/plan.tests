@@ -36,3 +36,39 @@ test "a restored plan keeps a change that repeats the one before it" {
 test "any plan can be restored from its changes" (changes: List<Change>) {
   expect Plan.restored(plan_of(changes).changes) == plan_of(changes)
 }
+
+// With so few ticks, triggers and prescales, random steps often meet.
+data Step {
+  takes_back: Bool,
+  at: Int where 0 <= it < 4,
+  is_soft: Bool,
+  prescale: Int where 1 <= it <= 3,
+}
+
+// In this model a trigger has a cell for each tick, which may hold a change.
+fn in_force(cells: [Int?], is_soft: Bool, at: Int) -> Int {
+  cells[..at + 1].filter_map(cell => cell).last() else (if is_soft { 2 } else { 1 })
+}
+
+test "any run of changes and take-backs agrees with a plain grid" (steps: List<Step>) {
+  var plan = Plan()
+  var jet_cells: List<Int?> = [none, none, none, none]
+  var soft_cells: List<Int?> = [none, none, none, none]
+  for step in steps {
+    trigger: Trigger = if step.is_soft { :soft } else { :jet }
+    change = Change { at: step.at, trigger, prescale: step.prescale }
+    if step.takes_back { plan.take_back(change) } else { plan.set(change) }
+
+    edit cells = if step.is_soft { soft_cells } else { jet_cells }
+    cells[step.at] = none
+    if not step.takes_back and in_force(cells, step.is_soft, step.at) != step.prescale {
+      cells[step.at] = Int(step.prescale)
+    }
+
+    expect plan.changes.size == (jet_cells + soft_cells).count(cell => cell is not none)
+    for at in 0..4 {
+      expect plan.prescale(:jet, at) == in_force(jet_cells, false, at)
+      expect plan.prescale(:soft, at) == in_force(soft_cells, true, at)
+    }
+  }
+}

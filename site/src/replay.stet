@@ -4,7 +4,7 @@ import ./clock { Tick, night_minutes, ticks_per_minute }
 import ./detector { Detector }
 import ./history { from_dusk, later_choices_do_not_matter }
 import ./night { Night }
-import ./plan { Change, Plan, agree_before }
+import ./plan { Change, Plan, agree_before, holds_until_next, is_gone, others_stay }
 
 pub type Replay {
   pub readonly night: Night,
@@ -14,6 +14,8 @@ pub type Replay {
 }
   claim @checkpoints.size == night_minutes + 1
   claim are_true(@checkpoints, @night, @plan)
+  // Nothing that the trainee does alters the night itself.
+  claim every method { @night == old @night }
 
 spec fn are_true(checkpoints: [Detector], night: Night, plan: Plan) -> Bool {
   every minute in 0..=night_minutes {
@@ -24,6 +26,8 @@ spec fn are_true(checkpoints: [Detector], night: Night, plan: Plan) -> Bool {
 }
 
 pub fn Replay.new(take night: Night, take plan: Plan) -> Replay {
+  claim result.night == night and result.plan == plan
+
   checkpoints = completed([Detector()], night, plan)
   Replay { night, plan, checkpoints }
 }
@@ -59,6 +63,8 @@ spec fn have_same_past(a: Replay, b: Replay, until: Tick) -> Bool {
 
 pub fn Replay.set(edit self, change: Change) {
   claim @plan.prescale(change.trigger, change.at) == change.prescale
+  claim holds_until_next(change, old @plan, @plan)
+  claim others_stay(change, old @plan, @plan)
   claim have_same_past(self, old self, change.at)
 
   var plan = copy @plan
@@ -67,6 +73,8 @@ pub fn Replay.set(edit self, change: Change) {
 }
 
 pub fn Replay.take_back(edit self, change: Change) {
+  claim is_gone(change, @plan)
+  claim others_stay(change, old @plan, @plan)
   claim have_same_past(self, old self, change.at)
 
   var plan = copy @plan
