@@ -27,7 +27,7 @@ fn tighten(edit plan: Plan, night: Night, at: Tick, trigger: Trigger) {
 }
 
 fn rare_recorded(replay: Replay) -> Int {
-  rare.of_night(replay.night).count(event => rare.sighting(replay, event).fate == :recorded)
+  rare.sightings(replay).count(seen => seen.fate == :recorded)
 }
 
 test "on every night, care meets both goals and records more rare events, and neglect meets neither" {

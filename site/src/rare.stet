@@ -1,8 +1,9 @@
 // The rare events, which only a replay can know about. Each is one of the night's ordinary
 // collisions, so the detector treats it like any other and counts it just once.
 import random
-import ./clock { Tick, night_minutes, ticks_per_minute }
+import ./clock { Tick, night_minutes, night_ticks, ticks_per_minute }
 import ./detector { buffer_size }
+import ./history { from_dusk }
 import ./night { Crossing, Night, brightness }
 import ./replay { Replay }
 import ./tally { Fate }
@@ -29,21 +30,37 @@ pub data Sighting {
 // A rare event always fires its trigger, so it's never rejected.
 pub const possible_fates: List<Fate> = [:recorded, :skipped, :lost]
 
+// Whether an event is a collision that the night really has, before 06:00, on its species' trigger.
+spec fn happens_in(event: RareEvent, night: Night) -> Bool {
+  event.at < night_ticks and night.crossing(event.at) == :collision(event.species.trigger)
+}
+
 // A night's rare events, in order. Each equal share of the beam has one, so they're commoner while
 // it's bright, and they never crowd too closely to be clicked.
 pub fn of_night(night: Night) -> List<RareEvent> {
+  claim every event in result { happens_in(event, night) }
+
+  // No collision is revealed twice.
+  claim every i in 1..result.size { result[i - 1].at < result[i].at }
+
   var rng = random.stream(night.number, 1)
   var deck = Species.all.flat_map(species => List.filled(species.nightly, species))
   rng.shuffle(edit deck)
 
   delivered = delivered_by_minute()
   share = delivered[night_minutes - 1] / deck.size
-  var events = List<RareEvent>()
+  var events = List<RareEvent>(), earliest: Tick = 0
   for i, species in deck {
+    invariant every event in events { event.at < earliest }
+
     due = share * i + share / 3 + rng.below(share / 4)
     minute = delivered.partition_point(total => total <= due)
     from = minute * ticks_per_minute + rng.below(ticks_per_minute)
-    events.push(RareEvent { at: next_collision(night, species.trigger, from), species })
+
+    // One that the night ends too soon for never happens. None of the twelve nights has such a one.
+    at = next_collision(night, species.trigger, max(from, earliest)) else continue
+    events.push(RareEvent { at, species })
+    earliest = at + 1
   }
 
   events
@@ -60,13 +77,42 @@ fn delivered_by_minute() -> List<Int> {
   totals
 }
 
-fn next_collision(night: Night, trigger: Trigger, from: Tick) -> Tick {
-  var at: Tick = from
-  while night.crossing(at) != :collision(trigger) { at += 1 }
-  at
+fn next_collision(night: Night, trigger: Trigger, from: Tick) -> Tick? {
+  for at in from..night_ticks {
+    if night.crossing(at) == :collision(trigger) { return at }
+  }
+
+  none
 }
 
-pub fn sighting(replay: Replay, event: RareEvent) -> Sighting {
+// Whether the totals gain one of a fate in a tick, and none of any other.
+spec fn is_counted_as(fate: Fate, at: Tick, replay: Replay) -> Bool {
+  if at == night_ticks { return false }
+  before = from_dusk(replay.night, replay.plan, at) else return false
+  after = from_dusk(replay.night, replay.plan, at + 1) else return true
+  every other: Fate {
+    after.tally.count(other) == before.tally.count(other) + (if other == fate { 1 } else { 0 })
+  }
+}
+
+// What became of each rare event of a replay's own night.
+pub fn sightings(replay: Replay) -> List<Sighting> {
+  spec events = of_night(replay.night)
+  claim result.size == events.size
+  claim every i, seen in result {
+    seen.at == events[i].at and seen.species == events[i].species
+  }
+
+  claim every seen in result { is_counted_as(seen.fate, seen.at, replay) }
+
+  of_night(replay.night).map(event => sighting(replay, event))
+}
+
+fn sighting(replay: Replay, event: RareEvent) -> Sighting {
+  proved require happens_in(event, replay.night)
+  claim result.at == event.at and result.species == event.species
+  claim is_counted_as(result.fate, event.at, replay)
+  claim result.prescale == replay.plan.prescale(event.species.trigger, event.at)
   claim possible_fates.has(result.fate)
   claim if result.fate == :skipped { replay.plan.prescale(event.species.trigger, event.at) > 1 }
   claim if result.fate == :lost { result.waiting.size == buffer_size }

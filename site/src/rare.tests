@@ -23,12 +23,12 @@ test "each rare event's fate is the one that the plain model gave its tick" {
   var replay = Replay(Night(1), Plan())
   for change in changes { replay.set(change) }
   entries = model.run(Night(1), changes, 288_000)
-  sightings = of_night(Night(1)).map(event => sighting(replay, event))
-  for seen in sightings {
+  revealed = sightings(replay)
+  for seen in revealed {
     expect entries[seen.at].fate == seen.fate and entries[seen.at].waiting == seen.waiting.size
     recorded = entries[..seen.at].filter(it => it.fate == Fate.recorded).map(it => it.crossing)
     expect recorded[recorded.size - seen.waiting.size..] == seen.waiting
   }
 
-  for fate in possible_fates { expect sightings.any(seen => seen.fate == fate) }
+  for fate in possible_fates { expect revealed.any(seen => seen.fate == fate) }
 }
