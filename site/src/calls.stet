@@ -1,4 +1,6 @@
 // What the rest of the crew tells the trigger desk during a night.
+must not panic
+
 import ./clock { Tick, ticks_per_minute }
 import ./mishaps { Fault }
 import ./night { Night, full_readout_rate, slow_readout_rate }

@@ -11,6 +11,9 @@ const first_hour = 22
 // A moment of the night, as the number of ticks that are over. The shift ends at `night_ticks`.
 pub type Tick = Int where 0 <= it <= night_ticks
 
+// The same in whole minutes.
+pub type Minute = Int where 0 <= it <= night_minutes
+
 // The moment that's `ticks` later, or earlier if that's negative, as far as the night goes.
 pub fn moved(from: Tick, ticks: Int) -> Tick { from + ticks.clamp(-from, night_ticks - from) }
 

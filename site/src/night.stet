@@ -1,7 +1,9 @@
 // An invented night of collisions. Nothing that the trainee does can change it.
-import ./clock { Tick, night_minutes, night_ticks, ticks_per_minute }
+must not panic
+
+import ./clock { Minute, Tick, night_minutes, night_ticks, ticks_per_minute }
 import ./dice
-import ./mishaps { Mishap }
+import ./mishaps { Fault, Mishap }
 import ./triggers { Trigger, trigger_count }
 
 pub const night_count = 12
@@ -50,19 +52,25 @@ pub fn Night.new(number: NightNumber) -> Night {
 }
 
 // The beam's brightness, in thousandths of what it was at the start of the shift.
-pub fn brightness(minute: Int) -> Int { 1000 * beam_half_life / (beam_half_life + minute) }
+pub fn brightness(minute: Minute) -> Int { 1000 * beam_half_life / (beam_half_life + minute) }
 
-fn faded(peak_rate: Int, minute: Int) -> Int { peak_rate * rate_scale * brightness(minute) / 1000 }
+fn faded(peak_rate: Int, minute: Minute) -> Rate {
+  require 0 <= peak_rate <= ticks_per_minute
 
-fn conditions_in(minute: Int, trouble: [Mishap]) -> Conditions {
+  peak_rate * rate_scale * brightness(minute) / 1000
+}
+
+fn conditions_in(minute: Minute, trouble: [Mishap]) -> Conditions {
+  // Mishaps come one at a time.
+  mishap = trouble.first_where(it => it.is_on(minute))
   var collision_rates: [Rate; trigger_count] = [0; trigger_count]
   var false_rates: [Rate; trigger_count] = [0; trigger_count]
   for i, trigger in Trigger.all {
     collision_rates[i] = faded(trigger.peak_rate, minute)
-    false_rates[i] = trouble.sum(mishap => mishap.false_rate(trigger, minute)) * rate_scale
+    false_rates[i] = (mishap?.false_rate(trigger, minute) else 0) * rate_scale
   }
 
-  is_slow = trouble.any(mishap => mishap.fault == :lost_link and mishap.is_on(minute))
+  is_slow = mishap?.fault == Fault.lost_link
   readout_rate = if is_slow { slow_readout_rate } else { full_readout_rate }
   Conditions {
     dull_rate: faded(peak_dull_rate, minute),
@@ -73,10 +81,6 @@ fn conditions_in(minute: Int, trouble: [Mishap]) -> Conditions {
 }
 
 pub fn Night.conditions(self, at: Tick) -> read Conditions { @minutes[at / ticks_per_minute] }
-
-pub fn Night.mishap(self, at: Tick) -> Mishap? {
-  @mishaps.first_where(mishap => mishap.is_on(at / ticks_per_minute))
-}
 
 pub fn Night.crossing(self, at: Tick) -> Crossing {
   rates = @conditions(at)
