@@ -1,42 +1,50 @@
 // The detector's electronics, one tick at a time: trigger, prescale, buffer and readout.
-import ./clock { ticks_per_minute }
-import ./night { Crossing }
-import ./tally { Fate, Tally }
+import ./clock { Tick, night_ticks, ticks_per_minute }
+import ./night { Crossing, ReadoutRate }
+import ./tally { Count, Fate, Tally }
 import ./triggers { Prescale, Trigger, is_kept, trigger_count }
 
 pub const buffer_size = 12
 
 // Every count runs from the start of the shift, so a rate is the difference between two Detectors.
 pub type Detector {
+  // How many ticks it has run.
+  pub readonly ticks: Tick = 0,
   pub readonly tally: Tally = Tally {},
-  fired: [Int; trigger_count] = [0; trigger_count],
-  passed: [Int; trigger_count] = [0; trigger_count],
+  fired: [Count; trigger_count] = [0; trigger_count],
+  passed: [Count; trigger_count] = [0; trigger_count],
   // The Soft events that have been recorded.
-  pub readonly calibration: Int = 0,
+  pub readonly calibration: Count = 0,
   // The buffer is a ring, in which the nth recorded event has the slot n % buffer_size.
   slots: [Crossing; buffer_size] = [Crossing.empty; buffer_size],
   pub readonly buffered: Int = 0,
-  pub readonly written: Int = 0,
+  pub readonly written: Count = 0,
   // The readout adds its rate to this in each tick, and writes an event for each
   // `ticks_per_minute`.
   progress: Int = 0,
-  pub readonly dead_ticks: Int = 0,
+  pub readonly dead_ticks: Count = 0,
   // The sum of `buffered` over every tick, for averages.
   pub readonly buffered_ticks: Int = 0,
 }
   claim 0 <= @buffered <= buffer_size
   // An event that counts as recorded is never dropped afterward.
   claim @tally.recorded == @written + @buffered
+  // No count can outrun the clock, which is why none of them overflows.
+  claim @tally.total() <= @ticks and @dead_ticks <= @ticks
+  claim 0 <= @buffered_ticks <= @ticks * buffer_size
+  claim every i in 0..trigger_count { @passed[i] <= @fired[i] <= @tally.total() }
+  claim @calibration <= @tally.recorded
+  claim 0 <= @progress < ticks_per_minute
 
 pub fn Detector.new() -> Detector { Detector {} }
 
 pub fn Detector.is_full(self) -> Bool { @buffered == buffer_size }
 
 // How many events have fired a trigger.
-pub fn Detector.firings(self, trigger: Trigger) -> Int { @fired[Int(trigger)] }
+pub fn Detector.firings(self, trigger: Trigger) -> Count { @fired[Int(trigger)] }
 
 // How many of those its prescale has let through.
-pub fn Detector.passes(self, trigger: Trigger) -> Int { @passed[Int(trigger)] }
+pub fn Detector.passes(self, trigger: Trigger) -> Count { @passed[Int(trigger)] }
 
 // The events in the buffer, oldest first.
 pub fn Detector.waiting(self) -> List<Crossing> {
@@ -64,8 +72,11 @@ pub fn Detector.ticked(
   take self,
   crossing: Crossing,
   prescale: Prescale,
-  readout_rate: Int,
+  readout_rate: ReadoutRate,
 ) -> Detector {
+  proved require @ticks < night_ticks
+  claim result.ticks == @ticks + 1
+
   // An event adds one to the count of its fate, and nothing to any other.
   claim every fate: Fate {
     result.tally.count(fate)
@@ -73,6 +84,7 @@ pub fn Detector.ticked(
   }
 
   var next = self
+  next.ticks += 1
   if next.is_full() { next.dead_ticks += 1 }
   next.buffered_ticks += next.buffered
   next.receive(crossing, prescale)
@@ -81,6 +93,8 @@ pub fn Detector.ticked(
 }
 
 fn Detector.receive(edit self, crossing: Crossing, prescale: Prescale) {
+  proved require @tally.total() < @ticks
+
   fate = @fate(crossing, prescale) else return
   if crossing.trigger() is some(trigger) {
     @fired[Int(trigger)] += 1
@@ -96,7 +110,7 @@ fn Detector.receive(edit self, crossing: Crossing, prescale: Prescale) {
   @tally.add(fate)
 }
 
-fn Detector.read_out(edit self, rate: Int) {
+fn Detector.read_out(edit self, rate: ReadoutRate) {
   if @buffered == 0 { return }
   @progress += rate
   if @progress >= ticks_per_minute {

@@ -1,6 +1,6 @@
 // What a night comes to under a plan. `from_dusk` is the definition, and the rules below are proved
 // of it. It has no notion of frames, speed, pausing or rewinding.
-import ./clock { Tick }
+import ./clock { Tick, night_ticks }
 import ./detector { Detector }
 import ./night { Crossing, Night }
 import ./plan { Plan, agree_before }
@@ -8,6 +8,8 @@ import ./triggers { Prescale }
 
 // The detector after the tick `at`, given the detector before it.
 pub fn step(take detector: Detector, night: Night, plan: Plan, at: Tick) -> Detector {
+  proved require detector.ticks == at and at < night_ticks
+
   crossing = night.crossing(at)
   prescale: Prescale = if crossing.trigger() is some(trigger) {
     plan.prescale(trigger, at)
@@ -18,15 +20,12 @@ pub fn step(take detector: Detector, night: Night, plan: Plan, at: Tick) -> Dete
   detector.ticked(crossing, prescale, night.conditions(at).readout_rate)
 }
 
-// A recursive spec can only call code through an optional, which is none if that code panics.
-fn try_step(detector: Detector, night: Night, plan: Plan, at: Tick) -> Detector? {
-  step(detector, night, plan, at)
-}
-
 // The detector after running every tick before `until`, one at a time, from the start of the shift.
-pub spec fn from_dusk(night: Night, plan: Plan, until: Tick) -> Detector? {
+pub spec fn from_dusk(night: Night, plan: Plan, until: Tick) -> Detector {
+  claim result.ticks == until
+
   if until == 0 { return Detector() }
-  try_step(try from_dusk(night, plan, until - 1), night, plan, until - 1)
+  step(from_dusk(night, plan, until - 1), night, plan, until - 1)
 }
 
 // Takes the detector as it was at `from` on to `until`.
@@ -51,9 +50,7 @@ spec fn events_before(night: Night, until: Tick) -> Int {
 
 // At every moment, the four counts add up to the number of events that the night has had.
 pub proof fn every_event_is_counted_once(night: Night, plan: Plan, until: Tick) {
-  claim if from_dusk(night, plan, until) is some(detector) {
-    detector.tally.total() == events_before(night, until)
-  }
+  claim from_dusk(night, plan, until).tally.total() == events_before(night, until)
 
   if until > 0 { every_event_is_counted_once(night, plan, until - 1) }
 }

@@ -14,6 +14,8 @@ pub type NightNumber = Int where 1 <= it <= night_count
 pub const full_readout_rate = 100
 pub const slow_readout_rate = 40
 
+pub type ReadoutRate = Int where 1 <= it <= full_readout_rate
+
 // Collisions that fire no trigger, in a minute of the brightest beam.
 const peak_dull_rate = 180
 
@@ -34,7 +36,7 @@ pub data Conditions {
   dull_rate: Rate,
   collision_rates: [Rate; trigger_count],
   false_rates: [Rate; trigger_count],
-  readout_rate: Int where 1 <= it <= full_readout_rate,
+  readout_rate: ReadoutRate,
 }
 
 pub type Night {

@@ -88,8 +88,8 @@ fn next_collision(night: Night, trigger: Trigger, from: Tick) -> Tick? {
 // Whether the totals gain one of a fate in a tick, and none of any other.
 spec fn is_counted_as(fate: Fate, at: Tick, replay: Replay) -> Bool {
   if at == night_ticks { return false }
-  before = from_dusk(replay.night, replay.plan, at) else return false
-  after = from_dusk(replay.night, replay.plan, at + 1) else return true
+  before = from_dusk(replay.night, replay.plan, at)
+  after = from_dusk(replay.night, replay.plan, at + 1)
   every other: Fate {
     after.tally.count(other) == before.tally.count(other) + (if other == fate { 1 } else { 0 })
   }

@@ -1,5 +1,7 @@
 // A night under a plan, which can be read at any moment. Playback only chooses which moment to
 // read, so its speed can't affect the result.
+must not panic
+
 import ./clock { Tick, night_minutes, ticks_per_minute }
 import ./detector { Detector }
 import ./history { from_dusk, later_choices_do_not_matter }

@@ -1,4 +1,5 @@
 // The four things that can become of an event, and a count of each.
+import ./clock { night_ticks }
 
 pub table Fate | label: Str | meaning: Str {
   recorded     | "Recorded" | "Reached the buffer"
@@ -7,7 +8,10 @@ pub table Fate | label: Str | meaning: Str {
   lost         | "Lost"     | "Met a full buffer"
 }
 
-pub data Tally { recorded: Int = 0, rejected: Int = 0, skipped: Int = 0, lost: Int = 0 }
+// A count of something that happens at most once in a tick.
+pub type Count = Int where 0 <= it <= night_ticks
+
+pub data Tally { recorded: Count = 0, rejected: Count = 0, skipped: Count = 0, lost: Count = 0 }
 
 pub fn Tally.count(self, fate: Fate) -> Int {
   match fate {
@@ -21,6 +25,7 @@ pub fn Tally.count(self, fate: Fate) -> Int {
 pub fn Tally.total(self) -> Int { @recorded + @rejected + @skipped + @lost }
 
 pub fn Tally.add(edit self, fate: Fate) {
+  proved require @count(fate) < night_ticks
   claim every other: Fate {
     @count(other) == old @count(other) + (if other == fate { 1 } else { 0 })
   }
