@@ -1,4 +1,10 @@
 // Trigger Shift Replay: a practice night at the trigger desk of an invented detector.
+must be proved
+
+// Stet's dialog, shortcuts and data_table don't meet `must not panic`, which the rules and the
+// page's state do.
+must only panic explicitly
+
 import widgets/dialog
 import widgets/shortcuts
 import widgets/tooltips

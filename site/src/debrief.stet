@@ -9,16 +9,16 @@ import ./tally { Fate }
 data Row { at: Tick, species: Text, trigger: Text, mine: Fate, untouched: Fate, reason: Text }
 Row is fields.Fields
 
-live rows = List.filled_by(hindsight.mine.size, i => {
-  mine = hindsight.mine[i]
-  Row {
+live rows = hindsight.mine.filter_map(mine => {
+  untouched = try hindsight.untouched.first_where(other => other.at == mine.at)
+  some(Row {
     at: mine.at,
     species: mine.species.label,
     trigger: mine.species.trigger.label,
     mine: mine.fate,
-    untouched: hindsight.untouched[i].fate,
+    untouched: untouched.fate,
     reason: mine.reason(),
-  }
+  })
 })
 
 pub view Debrief() {

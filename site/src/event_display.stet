@@ -12,14 +12,18 @@ import ./triggers { Trigger }
 // Any more than this would be a flicker.
 const pictures_a_second = 3
 
-pub view EventDisplay() {
-  live interval = if playback.is_playing {
-    playback.speed.rate.ceil_div(pictures_a_second)
+// Where the playhead was when the latest picture fell due.
+fn pictured_moment() -> Tick {
+  now = playback.now
+  if playback.is_playing {
+    now - now % playback.speed.rate.ceil_div(pictures_a_second)
   } else {
-    1
+    now
   }
+}
 
-  live firing = shift.night.next_firing(playback.now - playback.now % @interval)
+pub view EventDisplay() {
+  live firing = shift.night.next_firing(pictured_moment())
 
   <section id="display" class="panel">
     if @firing is some((at, trigger)) {

@@ -1,4 +1,6 @@
 // The figures on the dashboard, worked out from a replay.
+must not panic
+
 import ./clock { Tick, night_minutes, ticks_per_minute }
 import ./detector { Detector, buffer_size }
 import ./night { brightness }
@@ -9,7 +11,9 @@ import ./triggers { Trigger }
 pub type Gauge = beam | rate(Trigger) | buffer | dead_time
 
 // A gauge's reading for each minute of the night.
-pub fn readings(replay: Replay, gauge: Gauge) -> List<F64> {
+pub type Readings = List<F64> where it.size == night_minutes
+
+pub fn readings(replay: Replay, gauge: Gauge) -> Readings {
   List.filled_by(night_minutes, minute => {
     before = replay.checkpoints[minute]
     after = replay.checkpoints[minute + 1]

@@ -1,5 +1,7 @@
 // What the run coordinator asks of a shift. The two goals pull against each other: prescales cut
 // dead time, but they also cut the calibration sample.
+must not panic
+
 import ./clock { ticks_per_minute }
 import ./detector { Detector }
 

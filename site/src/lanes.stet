@@ -1,7 +1,7 @@
 // The stack of gauges, which share one time axis.
-import ./clock { hour_and_minute, night_minutes, night_ticks, ticks_per_minute }
+import ./clock { Minute, hour_and_minute, night_minutes, night_ticks, ticks_per_minute }
 import ./detector { buffer_size }
-import ./gauges { Gauge }
+import ./gauges { Gauge, Readings }
 import ./playback
 import ./prescales { ChangeFlags, PrescalePicker }
 import ./rare_marks { RareKey, RareMarks }
@@ -52,7 +52,7 @@ view Hours() {
 }
 
 view Lane(gauge: Gauge, name: Literal, label: Str, unit: Str, children: view()) {
-  live mine = gauges.readings(shift.replay, gauge)
+  live mine: Readings = gauges.readings(shift.replay, gauge)
   live latest = @mine[..playback.minute].last()?.to_fixed(if gauge == :buffer { 1 } else { 0 })
   live full_scale = gauges.full_scale(shift.untouched, gauge)
 
@@ -77,7 +77,7 @@ view Playhead() {
   <span class="playhead" style.left="{across(playback.now)}%"></span>
 }
 
-fn pause_at_minute(minute: Int) { playback.pause_at(minute * ticks_per_minute) }
+fn pause_at_minute(minute: Minute) { playback.pause_at(minute * ticks_per_minute) }
 
 fn pause_at_pointer(event: PointerEvent) {
   minute = (event.x / event.width * F64(night_minutes)).round()

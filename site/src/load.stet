@@ -1,13 +1,17 @@
 // What the prescales ask of the readout at a moment. These are averages and not counts, so they
 // answer a change at once, even while playback is paused.
+must not panic
+
 import ./clock { Tick }
-import ./night { Night, rate_scale }
+import ./night { Night, ReadoutRate, rate_scale }
 import ./plan { Plan }
 import ./triggers { Trigger }
 
 // Rates here are in events a minute.
 pub data Share { key trigger: Trigger, rate: F64 }
-pub data Load { shares: List<Share>, capacity: Int }
+
+// `demand` is all that passes the prescales, to the nearest whole event.
+pub data Load { shares: List<Share>, demand: Size, capacity: ReadoutRate }
 
 pub table Strain | advice: Str {
   idle           | "Room to spare for more events."
@@ -18,21 +22,21 @@ pub table Strain | advice: Str {
 
 pub fn at(night: Night, plan: Plan, moment: Tick) -> Load {
   rates = night.conditions(moment)
-  shares = Trigger.all.map(trigger => {
-    firing = rates.collision_rates[Int(trigger)] + rates.false_rates[Int(trigger)]
-    Share { trigger, rate: F64(firing) / F64(rate_scale * plan.prescale(trigger, moment)) }
-  })
+  var shares = List<Share>(), total = 0.0
+  for i, trigger in Trigger.all {
+    invariant 0.0 <= total <= 2000.0 * F64(i)
 
-  Load { shares, capacity: rates.readout_rate }
-}
+    firing = rates.collision_rates[i] + rates.false_rates[i]
+    rate = F64(firing) / F64(rate_scale * plan.prescale(trigger, moment))
+    shares.push(Share { trigger, rate })
+    total += rate
+  }
 
-// The events a minute that pass the prescales, to the nearest whole one.
-pub fn Load.demand(self) -> Int {
-  @shares.sum(share => share.rate).round().to_int() else panic("a rate is always finite")
+  Load { shares, demand: total.round().to_int() else never, capacity: rates.readout_rate }
 }
 
 pub fn Load.strain(self) -> Strain {
-  match @demand() * 100 / @capacity {
+  match @demand * 100 / @capacity {
     0..=69 => :idle
     70..=92 => :healthy
     93..=100 => :tight

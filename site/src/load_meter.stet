@@ -8,12 +8,12 @@ const usual_width = 160
 
 pub view LoadMeter() {
   live current = load.at(shift.night, shift.plan, playback.now)
-  live width = F64(max(usual_width, @current.demand()))
+  live width = F64(max(usual_width, @current.demand))
 
   <section id="load" class="panel strain-{@current.strain().name}">
     <header>
       <h2>"Readout load"</h2>
-      <p class="figure"><b>"{@current.demand()}"</b>" of {@current.capacity}/min"</p>
+      <p class="figure"><b>"{@current.demand}"</b>" of {@current.capacity}/min"</p>
     </header>
     <div class="bar" aria-hidden="true">
       for share in @current.shares {

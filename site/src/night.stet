@@ -48,6 +48,8 @@ pub type Night {
   claim @minutes.size == night_minutes + 1
 
 pub fn Night.new(number: NightNumber) -> Night {
+  claim terminates
+
   trouble = mishaps.of_night(number)
   minutes = List.filled_by(night_minutes + 1, minute => conditions_in(minute, trouble))
   Night { number, mishaps: trouble, minutes }

@@ -32,6 +32,7 @@ pub fn Plan.new() -> Plan {
 pub fn Plan.restored(changes: [Change]) -> Plan {
   // Every plan's changes are in order, so every plan comes back just as it was.
   claim if are_in_order(changes) { result.changes == changes }
+  claim terminates
 
   var plan = Plan()
   for i, change in changes {

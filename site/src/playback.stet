@@ -1,6 +1,8 @@
 // The playhead. It only chooses which moment of the replay is shown.
 import ./calls
-import ./clock { Tick, moved, night_ticks, ticks_per_minute, ticks_per_second }
+import ./clock {
+  Minute, Tick, moved, night_minutes, night_ticks, ticks_per_minute, ticks_per_second,
+}
 import ./hindsight
 import ./saving { Bookmark }
 import ./shift
@@ -24,7 +26,7 @@ pub var stops_at_alarms = true
 // This stays true through a rewind, since what has been revealed can't be unseen.
 pub var has_reached_dawn = saving.progress(saving.last_night()).bookmark.has_reached_dawn
 
-pub live minute = @now / ticks_per_minute
+pub live minute: Minute = @now / ticks_per_minute
 pub live is_over = @now == night_ticks
 
 pub fn toggle() {
@@ -66,7 +68,11 @@ fn save_bookmark() {
   })
 }
 
-pub fn skip(minutes: Int) { pause_at(moved(@now, minutes * ticks_per_minute)) }
+pub fn skip(minutes: Int) {
+  require -night_minutes <= minutes <= night_minutes
+
+  pause_at(moved(@now, minutes * ticks_per_minute))
+}
 
 fn advance(ticks: Int) {
   next = moved(@now, ticks)

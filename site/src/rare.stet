@@ -1,5 +1,7 @@
 // The rare events, which only a replay can know about. Each is one of the night's ordinary
 // collisions, so the detector treats it like any other and counts it just once.
+must not panic
+
 import random
 import ./clock { Tick, night_minutes, night_ticks, ticks_per_minute }
 import ./detector { buffer_size }
@@ -104,6 +106,7 @@ pub fn sightings(replay: Replay) -> List<Sighting> {
   }
 
   claim every seen in result { is_counted_as(seen.fate, seen.at, replay) }
+  claim terminates
 
   of_night(replay.night).map(event => sighting(replay, event))
 }
@@ -120,7 +123,7 @@ fn sighting(replay: Replay, event: RareEvent) -> Sighting {
   trigger = event.species.trigger
   detector = replay.at(event.at)
   prescale = replay.plan.prescale(trigger, event.at)
-  fate = detector.fate(:collision(trigger), prescale) else panic("a collision always has a fate")
+  fate = detector.fate(:collision(trigger), prescale) else never
   Sighting { at: event.at, species: event.species, fate, prescale, waiting: detector.waiting() }
 }
 

@@ -29,6 +29,7 @@ spec fn are_true(checkpoints: [Detector], night: Night, plan: Plan) -> Bool {
 
 pub fn Replay.new(take night: Night, take plan: Plan) -> Replay {
   claim result.night == night and result.plan == plan
+  claim terminates
 
   checkpoints = completed([Detector()], night, plan)
   Replay { night, plan, checkpoints }
@@ -51,6 +52,7 @@ fn completed(take first: List<Detector>, night: Night, plan: Plan) -> List<Detec
 // The detector at a moment, before that moment's own crossing.
 pub fn Replay.at(self, moment: Tick) -> Detector {
   claim from_dusk(@night, @plan, moment) == result
+  claim terminates
 
   minute = moment / ticks_per_minute
   history.run(@checkpoints[minute], @night, @plan, minute * ticks_per_minute, moment)
@@ -68,6 +70,7 @@ pub fn Replay.set(edit self, change: Change) {
   claim holds_until_next(change, old @plan, @plan)
   claim others_stay(change, old @plan, @plan)
   claim have_same_past(self, old self, change.at)
+  claim terminates
 
   var plan = copy @plan
   plan.set(change)
@@ -78,6 +81,7 @@ pub fn Replay.take_back(edit self, change: Change) {
   claim is_gone(change, @plan)
   claim others_stay(change, old @plan, @plan)
   claim have_same_past(self, old self, change.at)
+  claim terminates
 
   var plan = copy @plan
   plan.take_back(change)

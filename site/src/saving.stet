@@ -13,7 +13,7 @@ Saved is Json
 
 pub var saves_by_other_tabs = 0
 
-live slot = storage.slot("shifts", Saved {}, on.outside_change: @saves_by_other_tabs += 1)
+live slot = storage.slot("shifts", Saved {}, on.outside_change: @saves_by_other_tabs +%= 1)
 
 pub fn last_night() -> NightNumber { @slot.value.last_night }
 

@@ -1,4 +1,6 @@
 // The shift that's on the screen: which night it is, and what the trainee has changed in it.
+must not panic
+
 import ./calls
 import ./night { Night, NightNumber }
 import ./plan { Change, Plan }

@@ -1,5 +1,7 @@
 // An artist's impression of an event, seen along the beam. It's only a picture, and has no bearing
 // on what's counted. The beam is at (0, 0), and angles are in radians.
+must not panic
+
 import math { pi, tau }
 import random { Rng }
 import ./night { Crossing }

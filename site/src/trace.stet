@@ -1,7 +1,7 @@
 // One gauge's glowing trace, over the faint one of the untouched night. Once the shift has been
 // played to its end, the part of her run that lies past the playhead shows dimly too.
 import ./clock { Tick, night_minutes, night_ticks }
-import ./gauges { Gauge }
+import ./gauges { Gauge, Readings }
 import ./playback
 import ./shift
 
@@ -10,7 +10,7 @@ pub fn across(moment: Tick) -> F64 { 100.0 * F64(moment) / F64(night_ticks) }
 
 // The drawing's own units are minutes across and the gauge's units up, so each point is a reading.
 pub view Trace(gauge: Gauge, label: Str, full_scale: Int) {
-  live mine = gauges.readings(shift.replay, gauge)
+  live mine: Readings = gauges.readings(shift.replay, gauge)
   live line = points(@mine[..playback.minute])
   live whole_night = points(@mine)
   live ghost = points(gauges.readings(shift.untouched, gauge))
