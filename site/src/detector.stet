@@ -61,10 +61,19 @@ pub fn Detector.fate(self, crossing: Crossing, prescale: Prescale) -> Fate? {
   claim if result == Fate.lost { @buffered == buffer_size }
   claim if result == Fate.recorded { @buffered < buffer_size }
 
+  // The prescale decides first, from its own trigger's firings.
+  claim if crossing is :collision(trigger) | :false_alarm(trigger) {
+    (result == Fate.skipped) == not is_kept(@firings(trigger), prescale)
+  }
+
   if crossing == :empty { return none }
   trigger = crossing.trigger() else return Fate.rejected
   if not is_kept(@firings(trigger), prescale) { return Fate.skipped }
   if @is_full() { Fate.lost } else { Fate.recorded }
+}
+
+spec fn one_if(condition: Bool) -> Int {
+  if condition { 1 } else { 0 }
 }
 
 // The detector one tick later.
@@ -82,6 +91,20 @@ pub fn Detector.ticked(
     result.tally.count(fate)
       == @tally.count(fate) + (if @fate(crossing, prescale) == fate { 1 } else { 0 })
   }
+
+  // These are the counts behind the prescales, the traces and the goals.
+  claim every trigger: Trigger {
+    fires = crossing == :collision(trigger) or crossing == :false_alarm(trigger)
+    passes = fires and @fate(crossing, prescale) != Fate.skipped
+    result.firings(trigger) == @firings(trigger) + one_if(fires)
+      and result.passes(trigger) == @passes(trigger) + one_if(passes)
+  }
+
+  claim result.dead_ticks == @dead_ticks + one_if(@buffered == buffer_size)
+  claim result.buffered_ticks == @buffered_ticks + @buffered
+  claim result.calibration
+    == @calibration
+      + one_if(crossing == :collision(:soft) and @fate(crossing, prescale) == Fate.recorded)
 
   var next = self
   next.ticks += 1

@@ -108,6 +108,15 @@ pub fn sightings(replay: Replay) -> List<Sighting> {
   claim every seen in result { is_counted_as(seen.fate, seen.at, replay) }
   claim terminates
 
+  // She's never blamed for a skip unless she had prescaled that very trigger by then.
+  claim every seen in result {
+    if seen.fate == :skipped {
+      any change in replay.plan.changes {
+        change.trigger == seen.species.trigger and change.at <= seen.at and change.prescale > 1
+      }
+    }
+  }
+
   of_night(replay.night).map(event => sighting(replay, event))
 }
 

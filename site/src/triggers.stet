@@ -32,6 +32,16 @@ pub fn is_kept(earlier_firings: Int, prescale: Prescale) -> Bool {
   earlier_firings % prescale == 0
 }
 
+// Any N firings in a row have one that's kept, and no second one.
+pub proof fn one_in_n_is_kept(first: Size, prescale: Prescale) {
+  claim any firing in first..first + prescale { is_kept(firing, prescale) }
+  claim every gap in 1..prescale {
+    not (is_kept(first, prescale) and is_kept(first + gap, prescale))
+  }
+
+  prove is_kept(first + (prescale - first % prescale) % prescale, prescale)
+}
+
 test "a prescale of N keeps exactly one of any N firings in a row" (
   first: u16,
   prescale: Prescale,
