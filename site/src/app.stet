@@ -19,7 +19,11 @@ import ./logbook { Calls, Changes }
 import ./masthead { Masthead }
 import ./notice { Notice }
 import ./playback
+import ./shift
 import ./transport { Transport }
+
+// Starting over can't be undone.
+claim before shift.start_over() { dialog.confirm returned true }
 
 var shows_guide = false
 var listener = shortcuts.Listener()

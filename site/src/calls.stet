@@ -70,5 +70,14 @@ fn all_clear(fault: Fault, at: Tick) -> Call {
 // The first alarm that playback meets on its way from one moment to another. One at `from` has
 // already been heard, or Play could never get past it.
 pub fn next_alarm(calls: [Call], from: Tick, until: Tick) -> Tick? {
-  calls.first_where(call => call.is_alarm and from < call.at <= until)?.at
+  claim if result is some(at) {
+    from < at <= until and any call in calls { call.is_alarm and call.at == at }
+  }
+
+  // However long a frame is, it never jumps an alarm.
+  claim every call in calls {
+    if call.is_alarm and from < call.at <= until { result is some(at) and at <= call.at }
+  }
+
+  calls.filter(call => call.is_alarm and from < call.at <= until).min_by(call => call.at)?.at
 }

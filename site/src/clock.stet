@@ -15,7 +15,11 @@ pub type Tick = Int where 0 <= it <= night_ticks
 pub type Minute = Int where 0 <= it <= night_minutes
 
 // The moment that's `ticks` later, or earlier if that's negative, as far as the night goes.
-pub fn moved(from: Tick, ticks: Int) -> Tick { from + ticks.clamp(-from, night_ticks - from) }
+pub fn moved(from: Tick, ticks: Int) -> Tick {
+  claim result == max(0, min(from + ticks, night_ticks))
+
+  from + ticks.clamp(-from, night_ticks - from)
+}
 
 // The time on the control room's wall, such as "01:05".
 pub fn hour_and_minute(at: Tick) -> Text {
