@@ -2,11 +2,13 @@
 import test_tabs { BrowserTab, css, open_tab, wait }
 import ./clock { exact_time }
 import ./model { Entry }
-import ./night { Night }
+import ./night { Night, NightNumber, night_count }
 import ./plan { Change }
+import ./playback { Speed }
 import ./rare
-import ./screen { text_of, trace_of }
+import ./screen { go_to_minute, text_of, trace_of }
 import ./tally { Fate }
+import ./triggers { Trigger, prescale_choices }
 
 with test_tabs
 
@@ -79,4 +81,137 @@ test "a whole night with alarms, a rewind and changes on the fly ends the same a
   expect_shown(tab, entries)
   expect tab.texts(css("td .fate"))
     == rare.of_night(Night(2)).map(event => "{entries[event.at].fate?.label else ""}")
+}
+
+type FrameRate = Int where 2 <= it <= 60
+type Milliseconds = Int where 1 <= it <= 900
+type Choice = Int where 0 <= it < 7
+type AlarmIndex = Int where 0 <= it < 3
+
+type Step =
+  | play(Speed, Milliseconds)
+  | pause
+  | rewind
+  | approach(AlarmIndex)
+  | flip_alarm_switch
+  | set(Trigger, Choice)
+  | reload
+
+type Steps = List<Step> where it.size <= 8
+
+// What the page should know, kept by the test itself.
+data Session {
+  alarms: List<Int>,
+  changes: List<Change> = [],
+  now: Int = 0,
+  stops_at_alarms: Bool = true,
+}
+
+// The clock shows only whole seconds, so it has the very tick in an attribute.
+fn playhead(tab: BrowserTab) -> Int {
+  tab.attribute(css("#clock"), "data-tick")?.to_int() else panic("the clock has no tick")
+}
+
+fn Session.play(edit self, tab: BrowserTab, speed: Speed, time: Duration) {
+  tab.click(speed.label)
+  if @now == 288_000 { return }
+  if not is_playing(tab) { tab.click("Play") }
+  wait(time)
+
+  // How far it gets depends on where the frames fall, but where it has to stop doesn't.
+  stop = @alarms.first_where(alarm => @stops_at_alarms and alarm > @now) else 288_000
+  reached = playhead(tab)
+  expect @now <= reached <= stop and is_playing(tab) == (reached < stop)
+  @now = reached
+}
+
+fn Session.set(edit self, tab: BrowserTab, trigger: Trigger, choice: Choice) {
+  if @now == 288_000 { return }
+  (at, prescale) = (@now, prescale_choices[choice])
+  tab.click("{trigger.label}: keep 1 in {prescale}")
+
+  @changes.retain(it => (it.at, it.trigger) != (at, trigger))
+  previous = @changes.filter(it => it.trigger == trigger and it.at < at).max_by(it => it.at)
+  in_force = previous?.prescale else (if trigger == :soft { 2 } else { 1 })
+  if prescale != in_force { @changes.push(Change { at, trigger, prescale }) }
+}
+
+fn Session.take_step(edit self, tab: BrowserTab, step: Step) {
+  match step {
+    :play(speed, ms) => @play(tab, speed, Duration.from_ms(ms))
+    :pause => if is_playing(tab) { tab.click("Pause") }
+    :rewind => {
+      if @now > 0 { tab.click("Rewind 10 minutes") }
+      @now = max(@now - 6_000, 0)
+    }
+    :approach(index) => {
+      minute = @alarms[index] / 600 - 1
+      go_to_minute(tab, minute)
+
+      // A slider that's set to the minute it already shows hasn't moved.
+      if minute != @now / 600 { @now = minute * 600 }
+    }
+    :flip_alarm_switch => {
+      tab.click("Pause at alarms")
+      @stops_at_alarms = not @stops_at_alarms
+    }
+    :set(trigger, choice) => @set(tab, trigger, choice)
+    :reload => {
+      if is_playing(tab) { tab.click("Pause") }
+      tab.reload()
+      @stops_at_alarms = true
+    }
+  }
+}
+
+// After every step, the page has to show what the plain model makes of the changes so far.
+fn run_session(number: NightNumber, frame_rate: FrameRate, steps: [Step]) -> Session {
+  tab = open_tab("/")
+  tab.set_frame_rate(frame_rate)
+  tab.type("Night", "Night {number}")
+  night = Night(number)
+  var session = Session { alarms: night.mishaps.map(mishap => (mishap.from + 1) * 600) }
+  for step in steps {
+    session.take_step(tab, step)
+    expect playhead(tab) == session.now and text_of(tab, "#clock") == exact_time(session.now)
+    expect tab.count(css(".flag")) == session.changes.size
+    expect_shown(tab, model.run(night, session.changes, session.now))
+  }
+
+  session
+}
+
+test "changes that fall between seconds take effect on their own ticks, at every speed" {
+  set_time_limit(5m)
+  (number, frame_rate) = each((5, 3), (night_count, 47))
+  session = run_session(number, frame_rate, [
+    :approach(0),
+    :play(:real, 730),
+    :approach(0),
+    :set(:soft, 0),
+    :play(:slow, 410),
+    :set(:jet, 3),
+    :play(:fast, 900),
+    :set(:muon, 5),
+    :play(:usual, 770),
+    :set(:soft, 6),
+    :rewind,
+    :flip_alarm_switch,
+    :play(:usual, 370),
+    :set(:soft, 2),
+    :play(:fast, 900),
+    :play(:fast, 500),
+    :reload,
+  ])
+  expect session.changes.size == 5 and session.changes.any(it => it.at % 10 != 0)
+  expect session.changes[2].at == session.alarms[0] and session.now > session.changes[3].at
+}
+
+test "any session on any night shows what the plain model does" (
+  number: NightNumber,
+  frame_rate: FrameRate,
+  steps: Steps,
+) {
+  set_time_limit(5m)
+  _ = run_session(number, frame_rate, steps)
 }

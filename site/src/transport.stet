@@ -6,7 +6,7 @@ import ./playback { Speed }
 pub view Transport() {
   <section class="panel transport" aria-label="Playback">
     <div class="controls">
-      <p id="clock" role="timer">{exact_time(playback.now)}</p>
+      <p id="clock" role="timer" data-tick={playback.now}>{exact_time(playback.now)}</p>
       <Jump label="Back to 22:00" disabled={playback.now == 0} on.click={playback.pause_at(0)}>
         <Icon name={icons.skip_back}/>
       </Jump>
