@@ -3,11 +3,12 @@
 // new figures: undo the edit, or make it a night with a new number.
 import codec
 import sha256
-import test_tabs { css, open_blank_tab }
+import test_tabs { css }
 import ./clock { night_ticks }
 import ./mishaps { Mishap }
 import ./night { Crossing, Night, NightNumber, night_count }
 import ./rare
+import ./screen { open_saved }
 
 // A new night needs a row in each table below.
 expect night_count == 12
@@ -76,7 +77,8 @@ const saved_results: List<Text> = [
 test "a shift that was saved on any night still shows the result that it had" with test_tabs {
   set_time_limit(2m)
   number = each(1..=night_count)
-  expect reopened(number) == saved_results[number - 1]
+  tab = open_saved(number, saved_progress)
+  expect tab.texts(css("#lane-rare li, #ledger dd b")).join(" | ") == saved_results[number - 1]
 }
 
 fn digest(text: Str) -> Text { codec.hex(sha256.sha256(text)[..8]) }
@@ -126,15 +128,3 @@ const saved_progress = `{"changes":[`
   + `{"at":150001,"trigger":"photon","prescale":1},`
   + `{"at":230017,"trigger":"missing","prescale":10}`
   + `],"bookmark":{"at":288000,"has_reached_dawn":true}}`
-
-// What the page shows when it finds that save.
-fn reopened(number: NightNumber) -> Text {
-  tab = open_blank_tab()
-  tab.store(
-    :local,
-    "shifts",
-    `{"last_night":` + "{number}" + `,"nights":` + "[[{number},{saved_progress}]]\}",
-  )
-  tab.visit("/")
-  tab.texts(css("#lane-rare li, #ledger dd b")).join(" | ")
-}

@@ -51,3 +51,15 @@ test "playback stops at the end of the shift, and can start again after a rewind
   wait(400ms)
   expect text_of(tab, "#clock").starts_with("22:01")
 }
+
+test "the night doesn't run on while its tab is hidden" {
+  tab = open_tab("/")
+  tab.click("Play")
+  tab.hide()
+  wait(20s)
+  tab.show()
+  wait(100ms)
+
+  // The first frame back counts for a quarter of a second at most, which is a minute of the night.
+  expect "22:00:00" < text_of(tab, "#clock") < "22:01:30"
+}

@@ -1,5 +1,5 @@
 import test_tabs { css, open_tab, wait }
-import ./screen { go_to_minute, text_of, trace_of }
+import ./screen { go_to_minute, open_saved, text_of, trace_of }
 
 with test_tabs
 
@@ -79,4 +79,17 @@ test "the shift goes on when the browser has no room to save it" {
   tab.click("Play")
   wait(1500ms)
   expect tab.texts(css(".flag")) == ["1:3"] and tab.is_visible("Pause")
+}
+
+test "saved changes that are out of order, repeated or at either end of the night still load" {
+  progress = `{"changes":[`
+    + `{"at":288000,"trigger":"muon","prescale":50},`
+    + `{"at":600,"trigger":"jet","prescale":3},`
+    + `{"at":0,"trigger":"jet","prescale":2},`
+    + `{"at":600,"trigger":"jet","prescale":7}]}`
+  tab = open_saved(12, progress)
+  tab.click("Run to the end of the shift")
+  expect tab.texts(css("#changes span"))
+    == ["Jet keeps 1 in 2", "Jet keeps 1 in 7", "Muon keeps 1 in 50"]
+  expect tab.count(css(".mark")) == 40
 }

@@ -1,5 +1,13 @@
 // Helpers that the page tests share.
-import test_tabs { BrowserTab, css }
+import test_tabs { BrowserTab, css, open_blank_tab }
+
+// Opens the page in a browser that has saved one night's progress, which is given as JSON.
+pub fn open_saved(night: Int, progress: Str) -> BrowserTab {
+  tab = open_blank_tab()
+  tab.store(:local, "shifts", "\{\"last_night\":{night},\"nights\":[[{night},{progress}]]\}")
+  tab.visit("/")
+  tab
+}
 
 // The points of a lane's trace, where `which` is "mine" or "untouched".
 pub fn trace_of(tab: BrowserTab, lane: Str, which: Str) -> List<Text> {
