@@ -114,6 +114,7 @@ fn playhead(tab: BrowserTab) -> Int {
 
 fn Session.play(edit self, tab: BrowserTab, speed: Speed, time: Duration) {
   tab.click(speed.label)
+  expect playhead(tab) == @now
   if @now == 288_000 { return }
   if not is_playing(tab) { tab.click("Play") }
   wait(time)
