@@ -4,11 +4,17 @@ import ./clock { Tick, night_ticks }
 import ./detector { Detector }
 import ./night { Crossing, Night }
 import ./plan { Plan, agree_before }
-import ./triggers { Prescale }
+import ./triggers { Prescale, is_kept }
 
 // The detector after the tick `at`, given the detector before it.
 pub fn step(take detector: Detector, night: Night, plan: Plan, at: Tick) -> Detector {
   proved require detector.ticks == at and at < night_ticks
+
+  // Whatever fires a trigger meets the prescale that the plan has for that trigger in that tick.
+  claim if night.crossing(at) is :collision(trigger) | :false_alarm(trigger) {
+    (result.tally.skipped == detector.tally.skipped)
+      == is_kept(detector.firings(trigger), plan.prescale(trigger, at))
+  }
 
   crossing = night.crossing(at)
   prescale: Prescale = if crossing.trigger() is some(trigger) {
@@ -35,6 +41,7 @@ pub fn run(take detector: Detector, night: Night, plan: Plan, from: Tick, until:
 
   var latest = detector
   for at in from..until {
+    // This is the tie between the loop that runs and the definition.
     invariant from_dusk(night, plan, at) == latest
 
     latest = step(latest, night, plan, at)
