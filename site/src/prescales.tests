@@ -37,6 +37,18 @@ test "the lit button follows the playhead, and a change after a rewind keeps lat
   expect text_of(tab, lit) == "20"
 }
 
+test "pressing the button that's already lit erases no change" {
+  tab = open_tab("/")
+  for minute in [20, 10, 20] {
+    go_to_minute(tab, minute)
+    tab.click("Jet: keep 1 in 5")
+  }
+
+  tab.click("Take back the Jet change at 22:10:00")
+  expect text_of(tab, "#lane-jet [aria-pressed=true]") == "5"
+  expect tab.texts(css("#changes .link")) == ["22:20:00"]
+}
+
 test "the same choices draw the same night at any speed and frame rate" {
   set_time_limit(2m)
   (speed, frame_rate) = each(("1 min/s", 3), ("4 min/s", 17), ("15 min/s", 60))
