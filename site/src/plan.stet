@@ -122,6 +122,9 @@ pub fn Plan.set(edit self, change: Change) {
     }
   }
 
+  // Choosing what's already in force neither adds a change nor erases one.
+  claim if old @prescale(change.trigger, change.at) == change.prescale { self == old self }
+
   @take_back(change)
   if @prescale(change.trigger, change.at) != change.prescale { @insert(change) }
 }

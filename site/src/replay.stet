@@ -68,6 +68,7 @@ spec fn have_same_past(a: Replay, b: Replay, until: Tick) -> Bool {
 pub fn Replay.set(edit self, change: Change) {
   claim @plan.prescale(change.trigger, change.at) == change.prescale
   claim holds_until_next(change, old @plan, @plan)
+  claim if old @plan.prescale(change.trigger, change.at) == change.prescale { @plan == old @plan }
   claim others_stay(change, old @plan, @plan)
   claim have_same_past(self, old self, change.at)
   claim terminates
