@@ -125,6 +125,7 @@ pub fn Plan.set(edit self, change: Change) {
   // Choosing what's already in force neither adds a change nor erases one.
   claim if old @prescale(change.trigger, change.at) == change.prescale { self == old self }
 
+  if @prescale(change.trigger, change.at) == change.prescale { return }
   @take_back(change)
   if @prescale(change.trigger, change.at) != change.prescale { @insert(change) }
 }

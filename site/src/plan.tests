@@ -60,7 +60,7 @@ test "any run of changes and take-backs agrees with a plain grid" (steps: List<S
     if step.takes_back { plan.take_back(change) } else { plan.set(change) }
 
     edit cells = if step.is_soft { soft_cells } else { jet_cells }
-    cells[step.at] = none
+    if step.takes_back or cells[step.at] != Int(step.prescale) { cells[step.at] = none }
     if not step.takes_back and in_force(cells, step.is_soft, step.at) != step.prescale {
       cells[step.at] = Int(step.prescale)
     }

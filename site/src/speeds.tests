@@ -131,6 +131,7 @@ fn Session.set(edit self, tab: BrowserTab, trigger: Trigger, choice: Choice) {
   (at, prescale) = (@now, prescale_choices[choice])
   tab.click("{trigger.label}: keep 1 in {prescale}")
 
+  if @changes.has(Change { at, trigger, prescale }) { return }
   @changes.retain(it => (it.at, it.trigger) != (at, trigger))
   previous = @changes.filter(it => it.trigger == trigger and it.at < at).max_by(it => it.at)
   in_force = previous?.prescale else (if trigger == :soft { 2 } else { 1 })
