@@ -44,6 +44,15 @@ test "a click on a trace moves the playhead there" {
   expect (playhead.x - plot.x - plot.width / 4.0).abs() < 1.0
 }
 
+test "a click on the number beside a trace doesn't end the shift" {
+  set_time_limit(2m)
+  tab = open_tab("/")
+  tab.point_at(css("#lane-jet .scale"), 2.0, 2.0)
+  tab.pointer_down()
+  tab.pointer_up()
+  expect text_of(tab, "#clock") == "22:00:00" and tab.count(css(".mark")) == 0
+}
+
 test "her run shows past the playhead only once she has seen the night through" {
   tab = open_tab("/")
   tab.click("Jet: keep 1 in 5")
