@@ -1,5 +1,5 @@
 import test_tabs { css, open_tab, wait }
-import ./screen { text_of }
+import ./screen { click_at, go_to_minute, text_of }
 
 with test_tabs
 
@@ -32,6 +32,20 @@ test "the page fits a phone, a tablet and a laptop, before and after the reveal"
   expect not tab.overflows_horizontally(css("html"))
   tab.click("Run to the end of the shift")
   expect not tab.overflows_horizontally(css("html"))
+}
+
+test "a click on a heading, a figure or any other label changes nothing" {
+  set_time_limit(5m)
+  tab = open_tab("/")
+  tab.resize(each(390, 1280), 2400)
+  go_to_minute(tab, 30)
+  (before, page) = (tab.stored(:local, "shifts"), tab.bounding_box(css("main")))
+  labels = "h1, h2, h3, dt, dd, .figure, .legend, .hours, .scale, .sealed, .caption, #clock"
+  for label in tab.bounding_boxes(css(labels)) {
+    (x, y) = (label.x + label.width / 2.0, label.y + label.height / 2.0)
+    click_at(tab, "main", x - page.x, y - page.y)
+    expect text_of(tab, "#clock") == "22:30:00" and tab.stored(:local, "shifts") == before
+  }
 }
 
 test "clicking about at random breaks nothing" {

@@ -1,7 +1,7 @@
 import test_tabs { css, open_tab }
 import ./model
 import ./night { Night }
-import ./screen { go_to_minute, text_of, trace_of }
+import ./screen { click_at, go_to_minute, text_of, trace_of }
 
 with test_tabs
 
@@ -36,9 +36,7 @@ test "a click on a trace moves the playhead there" {
   set_time_limit(2m)
   tab = open_tab("/")
   plot = tab.bounding_box(css("#lane-jet .plot"))
-  tab.point_at(css("#lane-jet .plot"), plot.width / 4.0, 10.0)
-  tab.pointer_down()
-  tab.pointer_up()
+  click_at(tab, "#lane-jet .plot", plot.width / 4.0, 10.0)
   expect text_of(tab, "#clock") == "00:00:00"
   playhead = tab.bounding_box(css("#lane-dead .playhead"))
   expect (playhead.x - plot.x - plot.width / 4.0).abs() < 1.0
@@ -47,9 +45,7 @@ test "a click on a trace moves the playhead there" {
 test "a click on the number beside a trace doesn't end the shift" {
   set_time_limit(2m)
   tab = open_tab("/")
-  tab.point_at(css("#lane-jet .scale"), 2.0, 2.0)
-  tab.pointer_down()
-  tab.pointer_up()
+  click_at(tab, "#lane-jet .scale", 2.0, 2.0)
   expect text_of(tab, "#clock") == "22:00:00" and tab.count(css(".mark")) == 0
 }
 

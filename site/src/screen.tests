@@ -24,6 +24,13 @@ pub fn text_of(tab: BrowserTab, selector: Str) -> Text {
 
 pub fn go_to_minute(tab: BrowserTab, minute: Int) { tab.type("Time of night", "{minute}") }
 
+// Clicks whatever is at a point, which is in pixels from an element's top left corner.
+pub fn click_at(tab: BrowserTab, selector: Str, x: F64, y: F64) {
+  tab.point_at(css(selector), x, y)
+  tab.pointer_down()
+  tab.pointer_up()
+}
+
 // The number in an element's one inline style, such as 62.5 for "left: 62.5%".
 pub fn style_number(tab: BrowserTab, selector: Str) -> F64 {
   style = tab.attribute(css(selector), "style") else panic("the element has no style")
