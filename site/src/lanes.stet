@@ -80,6 +80,8 @@ view Playhead() {
 fn pause_at_minute(minute: Minute) { playback.pause_at(minute * ticks_per_minute) }
 
 fn pause_at_pointer(event: PointerEvent) {
+  // A plot also hears clicks on its labels, which may lie off the end of the time axis.
+  if not (0.0 <= event.x <= event.width) { return }
   minute = (event.x / event.width * F64(night_minutes)).round()
   pause_at_minute(minute.to_int_clamped(0, night_minutes))
 }
