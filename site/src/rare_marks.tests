@@ -1,5 +1,7 @@
-import test_tabs { BoundingBox, BrowserTab, css, open_tab }
-import ./screen { click_at, text_of }
+import test_tabs { BoundingBox, BrowserTab, css, open_tab, wait }
+import ./clock { exact_time }
+import ./night { Night }
+import ./screen { click_at, open_saved, text_of }
 
 with test_tabs
 
@@ -17,4 +19,23 @@ test "a click on the middle of a diamond jumps to that event, and not to the nex
   tab.click("Run to the end of the shift")
   click_beside(tab, tab.bounding_box("Glimmer Pair at 22:57:03, recorded"), 0.0)
   expect text_of(tab, "#clock") == "22:57:03"
+}
+
+test "every diamond answers a click on the part of it that shows, however crowded they are" {
+  set_time_limit(5m)
+  (width, night) = each((360, 8), (740, 5), (1280, 11))
+  tab = open_saved(night, `{"bookmark":{"at":288000,"has_reached_dawn":true}}`)
+  tab.resize(width, 2400)
+  for i, event in rare.of_night(Night(night)) {
+    // A diamond's tips are under 6 pixels from its middle, and it's drawn over earlier ones. This
+    // aims as near to the next in its row as whole pixels allow.
+    marks = tab.bounding_boxes(css(".mark"))
+    next = marks[i + 1..].first_where(other => other.y == marks[i].y)
+    room = next.map(other => other.x - marks[i].x - 7.0) else 3.0
+    click_beside(tab, marks[i], min(room, 3.0))
+    expect text_of(tab, "#clock") == exact_time(event.at)
+
+    // Otherwise the next click could count as a double one.
+    wait(1s)
+  }
 }
