@@ -38,7 +38,7 @@ spec fn happens_in(event: RareEvent, night: Night) -> Bool {
 }
 
 // A night's rare events, in order. Each equal share of the beam has one, so they're commoner while
-// it's bright, and they never crowd too closely to be clicked.
+// it's bright, and they're always minutes apart.
 pub fn of_night(night: Night) -> List<RareEvent> {
   claim every event in result { happens_in(event, night) }
 
