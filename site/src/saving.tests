@@ -65,6 +65,39 @@ test "two tabs on one night keep each other's changes" {
   expect text_of(second, "#clock") == "22:00:00"
 }
 
+test "a tab that was left playing doesn't undo a shift that's finished in another" {
+  forgotten = open_tab("/")
+  forgotten.click("Play")
+  forgotten.hide()
+  wait(2s)
+  tab = open_tab("/")
+  tab.click("Run to the end of the shift")
+  wait(2s)
+  tab.reload()
+  expect text_of(tab, "#clock") == "06:00:00" and tab.count(css(".mark")) == 40
+}
+
+test "a second tab doesn't bring back the rare events of a night that was started over" {
+  first = open_tab("/")
+  first.click("Run to the end of the shift")
+  second = open_tab("/")
+  first.click("Start over")
+  first.click("Erase and start over")
+  second.click("How it works")
+  first.reload()
+  expect text_of(first, "#clock") == "22:00:00" and first.count(css(".mark")) == 0
+}
+
+test "a tab that slept through another's change doesn't erase it" {
+  tab = open_tab("/")
+  saved = `{"nights":[[1,{"changes":[{"at":0,"trigger":"jet","prescale":3}]}]]}`
+  tab.store(:local, "shifts", saved, is_heard: false)
+  tab.click("Muon: keep 1 in 2")
+  expect tab.texts(css(".flag")) == ["1:3", "1:2"]
+  tab.reload()
+  expect tab.texts(css(".flag")) == ["1:3", "1:2"]
+}
+
 test "a save that makes no sense gives a fresh night" {
   tab = open_tab("/")
   tab.store(:local, "shifts", each("nonsense", `{"last_night": 99}`))
