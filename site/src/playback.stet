@@ -4,7 +4,7 @@ import ./clock {
   Minute, Tick, moved, night_minutes, night_ticks, ticks_per_minute, ticks_per_second,
 }
 import ./hindsight
-import ./saving { Bookmark }
+import ./saving
 import ./shift
 
 // `rate` is how many ticks go by in a second of playback.
@@ -23,11 +23,9 @@ pub var is_playing = false
 pub var speed = Speed.usual
 pub var stops_at_alarms = true
 
-// This stays true through a rewind, since what has been revealed can't be unseen.
-pub var has_reached_dawn = saving.progress(saving.last_night()).bookmark.has_reached_dawn
-
 pub live minute: Minute = @now / ticks_per_minute
 pub live is_over = @now == night_ticks
+pub live has_reached_dawn = saving.progress(shift.night.number).bookmark.has_reached_dawn
 
 pub fn toggle() {
   if @is_playing or @is_over { return pause() }
@@ -44,29 +42,22 @@ pub fn set_stops_at_alarms(stops: Bool) { @stops_at_alarms = stops }
 pub fn pause_at(moment: Tick) {
   @now = moment
   @is_playing = false
-  if @is_over {
-    @has_reached_dawn = true
-    hindsight.close()
-  }
-
-  save_bookmark()
+  if @is_over { hindsight.close() }
+  save_place()
 }
 
-pub fn pause() { pause_at(@now) }
+pub fn pause() {
+  if @is_playing { pause_at(@now) }
+}
 
-// Goes to where a night was left.
-pub fn resume(bookmark: Bookmark) {
+// Goes to where the night was left.
+pub fn resume() {
   hindsight.close()
-  @has_reached_dawn = bookmark.has_reached_dawn
-  pause_at(bookmark.at)
+  @now = saving.progress(shift.night.number).bookmark.at
+  @is_playing = false
 }
 
-fn save_bookmark() {
-  saving.save_bookmark(shift.night.number, Bookmark {
-    at: @now,
-    has_reached_dawn: @has_reached_dawn,
-  })
-}
+fn save_place() { saving.move_to(shift.night.number, @now) }
 
 pub fn skip(minutes: Int) {
   require -night_minutes <= minutes <= night_minutes
@@ -95,8 +86,11 @@ task keep_place {
   run while @is_playing
 
   loop {
+    before = @now
     await sleep(1s)
-    save_bookmark()
+
+    // A hidden tab's playhead stands still, and she may be at work in another.
+    if @now != before { save_place() }
   }
 }
 

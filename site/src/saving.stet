@@ -2,9 +2,9 @@
 // bring back everything that came of them.
 import json { Json }
 import storage
-import ./clock { Tick }
+import ./clock { Tick, night_ticks }
 import ./night { NightNumber }
-import ./plan { Change }
+import ./plan { Change, Plan }
 
 pub data Bookmark { at: Tick = 0, has_reached_dawn: Bool = false }
 pub data Progress { changes: List<Change> = [], bookmark: Bookmark = Bookmark {} }
@@ -19,13 +19,47 @@ pub fn last_night() -> NightNumber { @slot.value.last_night }
 
 pub fn progress(night: NightNumber) -> Progress { @slot.value.nights.get(night) else Progress {} }
 
-pub fn save_changes(night: NightNumber, changes: [Change]) {
-  @slot.change(saved => saved.nights.get_or_insert(night, Progress {}).changes = copy changes)
+// A tab may be out of date. So each of these takes just what she did, and applies it to the newest
+// save. None takes a tab's whole list of changes, or its idea of whether the night is revealed.
+
+pub fn open(night: NightNumber) { @slot.change(saved => saved.last_night = night) }
+
+pub fn set(night: NightNumber, change: Change) {
+  @slot.change(saved => saved.nights.get_or_insert(night, Progress {}).set(change))
 }
 
-pub fn save_bookmark(night: NightNumber, bookmark: Bookmark) {
+pub fn take_back(night: NightNumber, change: Change) {
+  @slot.change(saved => saved.nights.get_or_insert(night, Progress {}).take_back(change))
+}
+
+pub fn move_to(night: NightNumber, moment: Tick) {
   @slot.change(saved => {
     saved.last_night = night
-    saved.nights.get_or_insert(night, Progress {}).bookmark = bookmark
+    saved.nights.get_or_insert(night, Progress {}).bookmark.move_to(moment)
   })
+}
+
+pub fn erase(night: NightNumber) {
+  @slot.change(saved => {
+    saved.last_night = night
+    saved.nights[night] = Progress {}
+  })
+}
+
+fn Progress.set(edit self, change: Change) {
+  var plan = Plan.restored(@changes)
+  plan.set(change)
+  @changes = plan.changes
+}
+
+fn Progress.take_back(edit self, change: Change) {
+  var plan = Plan.restored(@changes)
+  plan.take_back(change)
+  @changes = plan.changes
+}
+
+// A rewind leaves `has_reached_dawn` true, since what has been revealed can't be unseen.
+fn Bookmark.move_to(edit self, moment: Tick) {
+  @at = moment
+  if moment == night_ticks { @has_reached_dawn = true }
 }

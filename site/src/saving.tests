@@ -114,6 +114,19 @@ test "the shift goes on when the browser has no room to save it" {
   expect tab.texts(css(".flag")) == ["1:3"] and tab.is_visible("Pause")
 }
 
+test "with no room to save, a night is still revealed, kept while she visits another, and erased" {
+  tab = open_tab("/")
+  tab.set_storage_full(true)
+  tab.click("Jet: keep 1 in 3")
+  tab.click("Run to the end of the shift")
+  tab.click("Rewind 10 minutes")
+  for night in ["Night 2", "Night 1"] { tab.type("Night", night) }
+  expect text_of(tab, "#clock") == "05:50:00" and tab.count(css(".mark, .flag")) == 41
+  tab.click("Start over")
+  tab.click("Erase and start over")
+  expect text_of(tab, "#clock") == "22:00:00" and tab.count(css(".mark, .flag")) == 0
+}
+
 test "saved changes that are out of order, repeated or at either end of the night still load" {
   progress = `{"changes":[`
     + `{"at":288000,"trigger":"muon","prescale":50},`

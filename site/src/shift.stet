@@ -6,7 +6,7 @@ import ./night { Night, NightNumber }
 import ./plan { Change, Plan }
 import ./playback
 import ./replay { Replay }
-import ./saving { Bookmark }
+import ./saving
 import ./triggers { Prescale, Trigger }
 
 pub var replay = saved_replay(saving.last_night())
@@ -23,32 +23,37 @@ fn saved_replay(number: NightNumber) -> Replay {
 
 // Changes a prescale from the playhead on.
 pub fn set_prescale(trigger: Trigger, prescale: Prescale) {
-  @replay.set(Change { at: playback.now, trigger, prescale })
-  saving.save_changes(@night.number, @plan.changes)
+  change = Change { at: playback.now, trigger, prescale }
+  @replay.set(change)
+  saving.set(@night.number, change)
 }
 
 pub fn take_back(change: Change) {
   @replay.take_back(change)
-  saving.save_changes(@night.number, @plan.changes)
+  saving.take_back(@night.number, change)
 }
 
 pub fn open(number: NightNumber) {
   playback.pause()
+  saving.open(number)
   @replay = saved_replay(number)
-  playback.resume(saving.progress(number).bookmark)
+  playback.resume()
 }
 
 pub fn start_over() {
+  saving.erase(@night.number)
   @replay = copy @untouched
-  saving.save_changes(@night.number, [])
-  playback.resume(Bookmark {})
+  playback.resume()
 }
 
-// Takes on what another tab has changed in this night, so that the next save here doesn't erase it.
+// Takes on what another tab has changed in this night.
 task catch_up {
   restart on saving.saves_by_other_tabs
 
   if saving.progress(@night.number).changes != @plan.changes {
     @replay = saved_replay(@night.number)
   }
+
+  // A night that has been started over has no dawn to show.
+  if playback.is_over and not playback.has_reached_dawn { playback.resume() }
 }
