@@ -16,6 +16,16 @@ test "a lost rare event is pictured with the full buffer that it met" {
   expect tab.count(css(".full .taken")) == 12 and tab.count(css(".taken.tint-soft")) == 4
 }
 
+test "an event that playback has already passed isn't called the next one" {
+  tab = open_tab("/")
+  tab.click("15 min/s")
+  go_to_minute(tab, 4)
+  tab.click("Play")
+  expect tab.texts(css("#display header > *")) == ["Sample event", "22:00:00"]
+  tab.click("Pause")
+  expect tab.texts(css("#display header > *")) == ["Next event", "22:04:00"]
+}
+
 test "the display shows the next event to fire a trigger, with its fate" {
   tab = open_tab("/")
   tab.click("Jet: keep 1 in 50")
