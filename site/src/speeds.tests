@@ -166,6 +166,16 @@ fn Session.take_step(edit self, tab: BrowserTab, step: Step) {
   }
 }
 
+// Whenever the display speaks of the next event, it has to be the first to fire from `now` on.
+fn expect_next_event(tab: BrowserTab, night: Night, now: Int) {
+  if is_playing(tab) and text_of(tab, "#display h2") != "Next event" { return }
+  for at in now..288_000 {
+    if night.crossing(at).trigger() is none { continue }
+    expect tab.texts(css("#display header > *")) == ["Next event", exact_time(at)]
+    return
+  }
+}
+
 // After every step, the page has to show what the plain model makes of the changes so far.
 fn run_session(number: NightNumber, frame_rate: FrameRate, steps: [Step]) -> Session {
   tab = open_tab("/")
@@ -178,6 +188,7 @@ fn run_session(number: NightNumber, frame_rate: FrameRate, steps: [Step]) -> Ses
     expect playhead(tab) == session.now and text_of(tab, "#clock") == exact_time(session.now)
     expect tab.count(css(".flag")) == session.changes.size
     expect_shown(tab, model.run(night, session.changes, session.now))
+    expect_next_event(tab, night, session.now)
   }
 
   session
