@@ -47,7 +47,12 @@ view Event(at: Tick, trigger: Trigger) {
     @species?.label else trigger.label
   }
 
-  <header><h2>"Next event"</h2><p class="figure">{exact_time(at)}</p></header>
+  <header>
+    <h2>
+      if playback.is_playing { "Sample event" } else { "Next event" }
+    </h2>
+    <p class="figure">{exact_time(at)}</p>
+  </header>
   <CrossSection
     class="tint-{trigger.name}"
     strokes={sketch.of_event(@crossing, at, @species is not none)}
