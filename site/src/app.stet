@@ -19,11 +19,13 @@ import ./logbook { Calls, Changes }
 import ./masthead { Masthead }
 import ./notice { Notice }
 import ./playback
+import ./saving
 import ./shift
 import ./transport { Transport }
 
 // Starting over can't be undone.
 claim before shift.start_over() { dialog.confirm returned true }
+claim before saving.erase(_) { dialog.confirm returned true }
 
 var shows_guide = false
 var listener = shortcuts.Listener()

@@ -9,7 +9,7 @@ pub type Plan { pub readonly changes: List<Change> = [] }
   claim are_in_order(@changes)
 
 // Whether changes are in order of time, and no trigger has two in one tick.
-spec fn are_in_order(changes: [Change]) -> Bool {
+pub spec fn are_in_order(changes: [Change]) -> Bool {
   every later in 0..changes.size {
     every earlier in 0..later { may_precede(changes[earlier], changes[later]) }
   }
@@ -19,7 +19,7 @@ spec fn may_precede(a: Change, b: Change) -> Bool {
   a.at < b.at or (a.at == b.at and a.trigger != b.trigger)
 }
 
-spec fn clash(a: Change, b: Change) -> Bool { a.at == b.at and a.trigger == b.trigger }
+pub spec fn clash(a: Change, b: Change) -> Bool { a.at == b.at and a.trigger == b.trigger }
 
 pub fn Plan.new() -> Plan {
   claim result.changes.is_empty()

@@ -4,7 +4,7 @@ import json { Json }
 import storage
 import ./clock { Tick, night_ticks }
 import ./night { NightNumber }
-import ./plan { Change, Plan }
+import ./plan { Change, Plan, are_in_order, clash }
 
 pub data Bookmark { at: Tick = 0, has_reached_dawn: Bool = false }
 pub data Progress { changes: List<Change> = [], bookmark: Bookmark = Bookmark {} }
@@ -46,20 +46,35 @@ pub fn erase(night: NightNumber) {
   })
 }
 
+// Whether every change in a list that a plan saved is still there, but for one trigger and tick.
+spec fn keeps_others(change: Change, was: [Change], now: [Change]) -> Bool {
+  if are_in_order(was) {
+    are_in_order(now) and every other in was { clash(other, change) or now.has(other) }
+  }
+}
+
 fn Progress.set(edit self, change: Change) {
+  claim keeps_others(change, old @changes, @changes) and @bookmark == old @bookmark
+
   var plan = Plan.restored(@changes)
   plan.set(change)
   @changes = plan.changes
 }
 
 fn Progress.take_back(edit self, change: Change) {
+  claim keeps_others(change, old @changes, @changes) and @bookmark == old @bookmark
+
   var plan = Plan.restored(@changes)
   plan.take_back(change)
   @changes = plan.changes
 }
 
-// A rewind leaves `has_reached_dawn` true, since what has been revealed can't be unseen.
 fn Bookmark.move_to(edit self, moment: Tick) {
+  claim @at == moment
+
+  // Only dawn reveals a night, and what has been revealed can't be unseen by a rewind.
+  claim @has_reached_dawn == (moment == night_ticks or old @has_reached_dawn)
+
   @at = moment
   if moment == night_ticks { @has_reached_dawn = true }
 }
