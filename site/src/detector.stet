@@ -76,6 +76,15 @@ spec fn one_if(condition: Bool) -> Int {
   if condition { 1 } else { 0 }
 }
 
+// All that the readout has done, where it takes `ticks_per_minute` to write one event.
+pub spec fn Detector.work_done(self) -> Int { @written * ticks_per_minute + @progress }
+
+// Whether the readout worked at a rate in a tick, or else had nothing to write.
+pub spec fn reads_out_at(rate: Int, before: Detector, after: Detector) -> Bool {
+  has_work = after.tally.recorded > before.written
+  after.work_done() == before.work_done() + (if has_work { rate } else { 0 })
+}
+
 // The detector one tick later.
 pub fn Detector.ticked(
   take self,
@@ -105,6 +114,9 @@ pub fn Detector.ticked(
   claim result.calibration
     == @calibration
       + one_if(crossing == :collision(:soft) and @fate(crossing, prescale) == Fate.recorded)
+
+  // The buffer never fills because the readout was idle or slow.
+  claim reads_out_at(readout_rate, self, result)
 
   var next = self
   next.ticks += 1

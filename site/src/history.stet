@@ -1,7 +1,7 @@
 // What a night comes to under a plan. `from_dusk` is the definition, and the rules below are proved
 // of it. It has no notion of frames, speed, pausing or rewinding.
 import ./clock { Tick, night_ticks }
-import ./detector { Detector }
+import ./detector { Detector, reads_out_at }
 import ./night { Crossing, Night }
 import ./plan { Plan, agree_before }
 import ./triggers { Prescale, is_kept }
@@ -9,6 +9,7 @@ import ./triggers { Prescale, is_kept }
 // The detector after the tick `at`, given the detector before it.
 pub fn step(take detector: Detector, night: Night, plan: Plan, at: Tick) -> Detector {
   proved require detector.ticks == at and at < night_ticks
+  claim reads_out_at(night.conditions(at).readout_rate, detector, result)
 
   // Whatever fires a trigger meets the prescale that the plan has for that trigger in that tick.
   claim if night.crossing(at) is :collision(trigger) | :false_alarm(trigger) {

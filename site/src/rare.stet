@@ -108,6 +108,12 @@ pub fn sightings(replay: Replay) -> List<Sighting> {
   claim every seen in result { is_counted_as(seen.fate, seen.at, replay) }
   claim terminates
 
+  // The reason that she's given is made from these.
+  claim every seen in result {
+    seen.prescale == replay.plan.prescale(seen.species.trigger, seen.at)
+      and seen.waiting == from_dusk(replay.night, replay.plan, seen.at).waiting()
+  }
+
   // She's never blamed for a skip unless she had prescaled that very trigger by then.
   claim every seen in result {
     if seen.fate == :skipped {
@@ -125,6 +131,7 @@ fn sighting(replay: Replay, event: RareEvent) -> Sighting {
   claim result.at == event.at and result.species == event.species
   claim is_counted_as(result.fate, event.at, replay)
   claim result.prescale == replay.plan.prescale(event.species.trigger, event.at)
+  claim result.waiting == from_dusk(replay.night, replay.plan, event.at).waiting()
   claim possible_fates.has(result.fate)
   claim if result.fate == :skipped { replay.plan.prescale(event.species.trigger, event.at) > 1 }
   claim if result.fate == :lost { result.waiting.size == buffer_size }
