@@ -34,6 +34,19 @@ test "the page fits a phone, a tablet and a laptop, before and after the reveal"
   expect not tab.overflows_horizontally(css("html"))
 }
 
+test "the whole desk is in view at once on a laptop" {
+  set_time_limit(2m)
+  (width, height) = each((1280, 720), (1366, 768))
+  tab = open_tab("/")
+  tab.resize(width, height)
+  for minute in [0, 117, 203, 480] {
+    go_to_minute(tab, minute)
+    for panel in tab.bounding_boxes(css(".desk .panel, .wall .panel")) {
+      expect panel.y >= 0.0 and panel.y + panel.height <= F64(height)
+    }
+  }
+}
+
 test "a click on a heading, a figure or any other label changes nothing" {
   set_time_limit(5m)
   tab = open_tab("/")

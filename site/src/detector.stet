@@ -13,8 +13,9 @@ pub type Detector {
   pub readonly tally: Tally = Tally {},
   fired: [Count; trigger_count] = [0; trigger_count],
   passed: [Count; trigger_count] = [0; trigger_count],
-  // The Soft events that have been recorded.
-  pub readonly calibration: Count = 0,
+  // The firings that had a real collision behind them, and those of them that were recorded.
+  real: [Count; trigger_count] = [0; trigger_count],
+  real_recorded: [Count; trigger_count] = [0; trigger_count],
   // The buffer is a ring, in which the nth recorded event has the slot n % buffer_size.
   slots: [Crossing; buffer_size] = [Crossing.empty; buffer_size],
   pub readonly buffered: Int = 0,
@@ -33,7 +34,7 @@ pub type Detector {
   claim @tally.total() <= @ticks and @dead_ticks <= @ticks
   claim 0 <= @buffered_ticks <= @ticks * buffer_size
   claim every i in 0..trigger_count { @passed[i] <= @fired[i] <= @tally.total() }
-  claim @calibration <= @tally.recorded
+  claim every i in 0..trigger_count { @real_recorded[i] <= @real[i] <= @fired[i] }
   claim 0 <= @progress < ticks_per_minute
 
 pub fn Detector.new() -> Detector { Detector {} }
@@ -45,6 +46,17 @@ pub fn Detector.firings(self, trigger: Trigger) -> Count { @fired[Int(trigger)] 
 
 // How many of those its prescale has let through.
 pub fn Detector.passes(self, trigger: Trigger) -> Count { @passed[Int(trigger)] }
+
+// How many real collisions have fired a trigger, which leaves out noise and halo.
+pub fn Detector.collisions(self, trigger: Trigger) -> Count { @real[Int(trigger)] }
+
+// How many of those were recorded.
+pub fn Detector.collisions_recorded(self, trigger: Trigger) -> Count {
+  @real_recorded[Int(trigger)]
+}
+
+// The Soft events that have been recorded.
+pub fn Detector.calibration(self) -> Count { @collisions_recorded(:soft) }
 
 // The events in the buffer, oldest first.
 pub fn Detector.waiting(self) -> List<Crossing> {
@@ -109,11 +121,15 @@ pub fn Detector.ticked(
       and result.passes(trigger) == @passes(trigger) + one_if(passes)
   }
 
+  claim every trigger: Trigger {
+    is_real = crossing == :collision(trigger)
+    is_recorded = is_real and @fate(crossing, prescale) == Fate.recorded
+    result.collisions(trigger) == @collisions(trigger) + one_if(is_real)
+      and result.collisions_recorded(trigger) == @collisions_recorded(trigger) + one_if(is_recorded)
+  }
+
   claim result.dead_ticks == @dead_ticks + one_if(@buffered == buffer_size)
   claim result.buffered_ticks == @buffered_ticks + @buffered
-  claim result.calibration
-    == @calibration
-      + one_if(crossing == :collision(:soft) and @fate(crossing, prescale) == Fate.recorded)
 
   // The buffer never fills because the readout was idle or slow.
   claim reads_out_at(readout_rate, self, result)
@@ -136,10 +152,14 @@ fn Detector.receive(edit self, crossing: Crossing, prescale: Prescale) {
     if fate != :skipped { @passed[Int(trigger)] += 1 }
   }
 
+  if crossing is :collision(trigger) {
+    @real[Int(trigger)] += 1
+    if fate == :recorded { @real_recorded[Int(trigger)] += 1 }
+  }
+
   if fate == :recorded {
     @slots[@tally.recorded % buffer_size] = crossing
     @buffered += 1
-    if crossing == :collision(:soft) { @calibration += 1 }
   }
 
   @tally.add(fate)

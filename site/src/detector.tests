@@ -31,5 +31,5 @@ test "the readout writes the oldest event first, at its own rate" {
 }
 
 test "only Soft events that are recorded count for calibration" {
-  expect fed([jet] + List.filled(20, Crossing.collision(:soft))).calibration == 11
+  expect fed([jet] + List.filled(20, Crossing.collision(:soft))).calibration() == 11
 }

@@ -1,4 +1,4 @@
-section { display: flex; flex: 1; flex-direction: column; gap: 0.375rem; min-height: 14rem }
+section { display: flex; flex: 1; flex-direction: column; gap: 0.375rem; min-height: 10rem }
 svg { flex: 1 1 0; width: 100%; min-height: 0 }
 circle, path { fill: none }
 

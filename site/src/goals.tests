@@ -30,13 +30,14 @@ fn rare_recorded(replay: Replay) -> Int {
   rare.sightings(replay).count(seen => seen.fate == :recorded)
 }
 
-test "on every night, care meets both goals and records more rare events, and neglect meets neither" {
+test "on every night, care meets all three goals and records more rare events, and neglect meets none" {
   set_time_limit(2m)
   night = Night(each(1..=night_count))
   (careful, untouched) = (Replay(night, careful_plan(night)), Replay(night, Plan()))
   for (replay, verdict) in [(careful, Verdict.met), (untouched, Verdict.missed)] {
     expect dead_time(replay.at(night_ticks), true) == verdict
     expect calibration(replay.at(night_ticks), true) == verdict
+    expect physics_kept(replay.at(night_ticks), true) == verdict
   }
 
   expect rare_recorded(careful) > rare_recorded(untouched)

@@ -9,6 +9,10 @@ small { display: block; color: var(--dim); font-size: 0.6875rem; font-weight: 40
 .bar { grid-column: 1 / -1; height: 4px; background: var(--well) }
 .bar span { display: block; height: 100%; background: var(--tint); box-shadow: 0 0 8px var(--tint) }
 
+.shares { display: flex; justify-content: space-between; gap: 0.5rem; margin: 0; padding: 0; list-style: none }
+.shares li { margin: 0; color: var(--tint); font-size: 0.6875rem; line-height: 1.2 }
+.shares b { display: block; min-width: 6ch; color: var(--bright); font-family: var(--mono); font-weight: 400 }
+
 .verdict { margin-left: 0.375rem; font-size: 0.625rem; font-style: normal; font-weight: 700; text-transform: uppercase }
 .met { color: var(--good) }
 .missed { color: var(--bad) }

@@ -1,8 +1,10 @@
 // The running totals: what became of every event so far, and how the shift's goals stand.
-import ./goals { Verdict, calibration_wanted, dead_minutes_allowed }
+import ./goals { Verdict, calibration_wanted, dead_minutes_allowed, physics_wanted }
+import ./physics
 import ./playback
 import ./shift
 import ./tally { Fate }
+import ./wording { tenths }
 
 pub view Ledger() {
   live mine = shift.detector.tally
@@ -29,7 +31,8 @@ pub view Ledger() {
 
 pub view Goals() {
   live dead = goals.dead_minutes(shift.detector)
-  live soft = shift.detector.calibration
+  live soft = shift.detector.calibration()
+  live kept = physics.kept(shift.detector)
 
   <section id="goals" class="panel">
     <header><h2>"Goals by 06:00"</h2></header>
@@ -49,7 +52,26 @@ pub view Goals() {
     >
       "{@soft.with_commas()} / {calibration_wanted.with_commas()}"
     </Goal>
+    <Goal
+      label="Physics kept"
+      tint="physics"
+      share={F64(@kept) / F64(physics_wanted)}
+      verdict={goals.physics_kept(shift.detector, playback.is_over)}
+    >
+      "{tenths(@kept)}% / {tenths(physics_wanted)}%"
+    </Goal>
+    <Shares/>
   </section>
+}
+
+view Shares() {
+  <ul class="shares" aria-label="Each trigger's share of its real collisions recorded">
+    for trigger in physics.counted_triggers {
+      <li class="tint-{trigger.name}">
+        "{trigger.label} " <b>"{tenths(physics.share(shift.detector, trigger))}%"</b>
+      </li>
+    }
+  </ul>
 }
 
 view Goal(label: Str, tint: Literal, share: F64, verdict: Verdict, children: view()) {

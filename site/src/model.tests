@@ -57,3 +57,11 @@ pub fn trace(entries: [Entry], lane: Str) -> List<Text> {
 }
 
 pub const lanes: List<Text> = ["soft", "jet", "photon", "muon", "missing", "buffer", "dead"]
+
+// The shares of Jet, Photon, Muon and Missing energy, in tenths of a point.
+pub fn shares(entries: [Entry]) -> List<Int> {
+  [Trigger.jet, :photon, :muon, :missing].map(trigger => {
+    real = entries.filter(it => it.crossing == :collision(trigger))
+    if real.is_empty() { 1000 } else { real.count(it => it.fate == Fate.recorded) * 1000 / real.size }
+  })
+}

@@ -1,5 +1,6 @@
 // Helpers that the page tests share.
 import test_tabs { BrowserTab, css, open_blank_tab }
+import ./plan { Change }
 
 // Opens the page in a browser that has saved one night's progress, which is given as JSON.
 pub fn open_saved(night: Int, progress: Str) -> BrowserTab {
@@ -7,6 +8,12 @@ pub fn open_saved(night: Int, progress: Str) -> BrowserTab {
   tab.store(:local, "shifts", "\{\"last_night\":{night},\"nights\":[[{night},{progress}]]\}")
   tab.visit("/")
   tab
+}
+
+// Opens the first night at 22:00, with some changes already made.
+pub fn open_with(changes: [Change]) -> BrowserTab {
+  saved = changes.map(it => "\{\"at\":{it.at},\"trigger\":\"{it.trigger.name}\",\"prescale\":{it.prescale}\}")
+  open_saved(1, `{"changes":[` + saved.join(",") + `]}`)
 }
 
 // The points of a lane's trace, where `which` is "mine" or "untouched".

@@ -14,10 +14,15 @@ with test_tabs
 
 fn is_playing(tab: BrowserTab) -> Bool { text_of(tab, "#play") == "Pause" }
 
-// Expects the totals and the traces to be those of some ticks of the plain model.
+fn percent(tenths: Int) -> Text { "{tenths / 10}.{tenths % 10}%" }
+
+// Expects the totals, the physics and the traces to be those of some ticks of the plain model.
 fn expect_shown(tab: BrowserTab, entries: [Entry]) {
   expect tab.texts(css("#ledger dd b"))
     == Fate.all.map(fate => entries.count(it => it.fate == fate).with_commas())
+  shares = model.shares(entries)
+  expect tab.texts(css(".shares b")) == shares.map(percent)
+  expect text_of(tab, ".tint-physics .figure") == "{percent(shares.sum() / 4)} / 88.0%"
   if entries.size < 600 { return }
   for lane in model.lanes {
     expect trace_of(tab, lane, "mine") == model.trace(entries, lane)
