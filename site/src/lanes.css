@@ -16,8 +16,9 @@
 /* The slider overhangs by half a thumb at each end, so that its thumb sits on the playhead. */
 .axis input { width: calc(100% + 16px); max-width: none; height: 1.25rem; min-height: 0; margin: 0 -8px }
 
-.heading { display: grid; grid-template-columns: 1fr auto; align-content: center; align-items: baseline; gap: 0.125rem }
+.heading { display: grid; grid-template-columns: auto auto 1fr; align-content: center; align-items: baseline; gap: 0.125rem 0.375rem }
 .heading h3 { margin: 0; font-size: 0.875rem; color: var(--tint) }
+.heading .figure { grid-column: 3; text-align: right }
 .detail { grid-column: 1 / -1; font-size: 0.75rem; color: var(--dim) }
 
 .plot {
@@ -31,7 +32,7 @@
 .playhead { position: absolute; inset-block: -1px 0; width: 1px; background: #e2edf899; box-shadow: 0 0 8px #9fd8ff; pointer-events: none }
 .scale { position: absolute; top: 2px; left: calc(100% + 0.375rem); font: 0.625rem var(--mono); color: var(--dim); white-space: nowrap; cursor: default }
 
-.rare .heading { align-items: center }
+.rare .heading { grid-template-columns: 1fr auto; align-items: center }
 .rare { min-height: 4.125rem }
 .rare .plot { min-height: 4rem; cursor: auto }
 

@@ -3,7 +3,7 @@ import ./clock { Minute, hour_and_minute, night_minutes, night_ticks, ticks_per_
 import ./detector { buffer_size }
 import ./gauges { Gauge, Readings }
 import ./playback
-import ./prescales { ChangeFlags, PrescalePicker }
+import ./prescales { ChangeFlags, LeftOnMark, PrescalePicker }
 import ./rare_marks { RareKey, RareMarks }
 import ./shift
 import ./trace { Trace, across }
@@ -61,6 +61,7 @@ view Lane(gauge: Gauge, name: Literal, label: Str, unit: Str, children: view()) 
       <h3 data-tip={if gauge is :rate(trigger) { trigger.purpose } else { none }}>
         {label}
       </h3>
+      if gauge is :rate(trigger) { <LeftOnMark trigger={trigger}/> }
       <p class="figure"><b>{@latest else "–"}</b>{unit}</p>
       <div class="detail">children()</div>
     </div>

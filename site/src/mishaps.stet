@@ -1,6 +1,6 @@
 // What goes wrong in a night, and when.
 import random
-import ./clock { Minute }
+import ./clock { Minute, Tick, ticks_per_minute }
 import ./triggers { Trigger }
 
 pub type Fault = noisy_channel(Trigger) | lost_link | beam_halo(Trigger)
@@ -45,6 +45,10 @@ table least_minutes(fault: Fault) -> Int {
   :lost_link        => 40
   :beam_halo(_)     => 20
 }
+
+pub fn Mishap.start(self) -> Tick { @from * ticks_per_minute }
+
+pub fn Mishap.all_clear(self) -> Tick { @until * ticks_per_minute }
 
 pub fn Mishap.is_on(self, minute: Minute) -> Bool { @from <= minute < @until }
 

@@ -1,5 +1,6 @@
 // A slow, plain version of the detector for other tests to compare with. It has a real queue and no
 // checkpoints, and shares nothing with the code that it checks but the night itself.
+import ./mishaps { Mishap }
 import ./night { Crossing, Night }
 import ./plan { Change }
 import ./tally { Fate }
@@ -64,4 +65,22 @@ pub fn shares(entries: [Entry]) -> List<Int> {
     real = entries.filter(it => it.crossing == :collision(trigger))
     if real.is_empty() { 1000 } else { real.count(it => it.fate == Fate.recorded) * 1000 / real.size }
   })
+}
+
+// How many ticks a trigger is left on for after a mishap's all-clear, going one tick at a time.
+pub fn ticks_left_on(changes: [Change], mishap: Mishap, trigger: Trigger) -> Int {
+  own = changes.filter(it => it.trigger == trigger)
+  var prescale = if trigger == :soft { 2 } else { 1 }, usual = 0, count = 0
+  for tick in 0..288_000 {
+    for change in own {
+      if change.at == tick { prescale = change.prescale }
+    }
+
+    if tick == (mishap.from - 10) * 600 { usual = prescale }
+    if tick < mishap.until * 600 { continue }
+    if prescale <= usual { break }
+    count += 1
+  }
+
+  count
 }

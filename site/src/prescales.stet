@@ -1,4 +1,6 @@
-// The buttons that set a trigger's prescale, and the flags that mark its changes on the trace.
+// The buttons that set a trigger's prescale, the mark on one that's left on, and the flags that
+// show its changes on the trace.
+import ./left_on
 import ./playback
 import ./shift
 import ./trace { across }
@@ -23,6 +25,14 @@ pub view PrescalePicker(trigger: Trigger) {
       }
     </div>
   </div>
+}
+
+pub view LeftOnMark(trigger: Trigger) {
+  live is_marked = left_on.is_marked(shift.plan, shift.night.mishaps, trigger, playback.now)
+
+  if @is_marked {
+    <span class="left-on" data-tip="Its prescale is still higher than before the mishap.">"left on"</span>
+  }
 }
 
 pub view ChangeFlags(trigger: Trigger) {
