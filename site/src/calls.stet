@@ -2,16 +2,27 @@
 must not panic
 
 import ./clock { Tick, ticks_per_minute }
-import ./mishaps { Fault }
+import ./left_on { Stretch }
+import ./mishaps { Fault, Mishap }
 import ./night { Night, full_readout_rate, slow_readout_rate }
+import ./plan { Plan }
 
-pub data Call { at: Tick, title: Text, advice: Text, is_alarm: Bool = false }
+pub data Call {
+  at: Tick,
+  title: Text,
+  advice: Text,
+  is_alarm: Bool = false,
+  // What an all-clear leaves on.
+  left_on: List<Stretch> = [],
+}
+
+pub fn Call.stops_playback(self) -> Bool { @is_alarm or not @left_on.is_empty() }
 
 // This is when the beam has lost a quarter of its brightness, which is before any night's mishaps.
 const fading_minute = 87
 
 // A night's calls, in order. The first is at the start of the shift.
-pub fn of_night(night: Night) -> List<Call> {
+pub fn of_night(night: Night, plan: Plan) -> List<Call> {
   var calls: List<Call> = [
     Call {
       at: 0,
@@ -28,7 +39,7 @@ pub fn of_night(night: Night) -> List<Call> {
 
   for mishap in night.mishaps {
     calls.push(alarm(mishap.fault, (mishap.from + 1) * ticks_per_minute))
-    calls.push(all_clear(mishap.fault, mishap.until * ticks_per_minute))
+    calls.push(all_clear(mishap, plan))
   }
 
   calls
@@ -53,31 +64,32 @@ fn alarm(fault: Fault, at: Tick) -> Call {
   Call { at, title, advice, is_alarm: true }
 }
 
-fn all_clear(fault: Fault, at: Tick) -> Call {
-  title = match fault {
+fn all_clear(mishap: Mishap, plan: Plan) -> Call {
+  title = match mishap.fault {
     :noisy_channel(_) => "The noisy channel is masked"
     :lost_link => "The readout is back to {full_readout_rate} events a minute"
     :beam_halo(_) => "The beam halo has passed"
   }
 
   Call {
-    at,
+    at: mishap.all_clear(),
     title,
     advice: "Any prescale that you raised for it stays in force until you lower it again.",
+    left_on: left_on.stretches(plan, mishap),
   }
 }
 
-// The first alarm that playback meets on its way from one moment to another. One at `from` has
+// The first call that stops playback on its way from one moment to another. One at `from` has
 // already been heard, or Play could never get past it.
-pub fn next_alarm(calls: [Call], from: Tick, until: Tick) -> Tick? {
+pub fn next_stop(calls: [Call], from: Tick, until: Tick) -> Tick? {
   claim if result is some(at) {
-    from < at <= until and any call in calls { call.is_alarm and call.at == at }
+    from < at <= until and any call in calls { call.stops_playback() and call.at == at }
   }
 
-  // However long a frame is, it never jumps an alarm.
+  // However long a frame is, it never jumps one.
   claim every call in calls {
-    if call.is_alarm and from < call.at <= until { result is some(at) and at <= call.at }
+    if call.stops_playback() and from < call.at <= until { result is some(at) and at <= call.at }
   }
 
-  calls.filter(call => call.is_alarm and from < call.at <= until).min_by(call => call.at)?.at
+  calls.filter(call => call.stops_playback() and from < call.at <= until).min_by(call => call.at)?.at
 }

@@ -1,10 +1,12 @@
 // The banner that says what's going on: the crew's latest call, the result, or a chosen rare event.
 import icons { Icon }
+import ./calls { Call }
 import ./clock { exact_time, hour_and_minute, moved, ticks_per_minute }
 import ./hindsight
 import ./playback
 import ./rare { Sighting }
 import ./shift
+import ./wording { listed }
 
 pub view Notice() {
   live latest = shift.crew_calls.last_where(call => call.at <= playback.now)
@@ -15,12 +17,24 @@ pub view Notice() {
     } else if playback.is_over {
       <Result/>
     } else if @latest is some(call) {
-      <div class="message" class.alarm={call.is_alarm}>
-        <h2><time>{hour_and_minute(call.at)}</time>" {call.title}"</h2>
-        <p>{call.advice}</p>
-      </div>
+      <Message call={call}/>
     }
   </section>
+}
+
+view Message(call: Call) {
+  live still_on = call.left_on.filter(it => it.covers(playback.now)).map(it => "{it.trigger.label}")
+
+  <div class="message" class.alarm={call.is_alarm} class.reminder={not @still_on.is_empty()}>
+    <h2><time>{hour_and_minute(call.at)}</time>" {call.title}"</h2>
+    <p>
+      match @still_on {
+        [] => "{call.advice}"
+        [only] => "{only} is left on: its prescale is still higher than before the mishap."
+        else => "{listed(@still_on)} are left on: their prescales are still higher than before the mishap."
+      }
+    </p>
+  </div>
 }
 
 view Result() {

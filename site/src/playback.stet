@@ -67,8 +67,8 @@ pub fn skip(minutes: Int) {
 
 fn advance(ticks: Int) {
   next = moved(@now, ticks)
-  if @stops_at_alarms and calls.next_alarm(shift.crew_calls, @now, next) is some(alarm) {
-    interrupt(alarm)
+  if @stops_at_alarms and calls.next_stop(shift.crew_calls, @now, next) is some(stop) {
+    interrupt(stop)
   } else if next == night_ticks {
     interrupt(next)
   } else {

@@ -13,7 +13,7 @@ pub var replay = saved_replay(saving.last_night())
 
 pub live night = @replay.night
 pub live plan = @replay.plan
-pub live crew_calls = calls.of_night(@night)
+pub live crew_calls = calls.of_night(@night, @plan)
 pub live detector = @replay.at(playback.now)
 pub live untouched = Replay(@night, Plan())
 

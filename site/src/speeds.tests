@@ -1,6 +1,7 @@
 // The same choices give the same result, however the night is played.
 import test_tabs { BrowserTab, css, open_tab, wait }
 import ./clock { exact_time }
+import ./mishaps { Mishap }
 import ./model { Entry }
 import ./night { Night, NightNumber, night_count }
 import ./plan { Change }
@@ -65,13 +66,19 @@ test "a whole night with alarms, a rewind and changes on the fly ends the same a
   tab.click("Soft: keep 1 in 5")
   play(tab, 181, 189, first)
   expect not is_playing(tab)
-  play(tab, 189, 237, second)
+
+  // She leaves prescales on at two all-clears, which are at minutes 231 and 370.
+  play(tab, 189, 231, second)
+  expect not is_playing(tab)
+  play(tab, 231, 243, second)
   tab.click("Take back the Photon change at 01:21:00")
   tab.click("Soft: keep 1 in 1")
-  play(tab, 237, 288, second)
+  play(tab, 243, 288, second)
   play(tab, 288, 300, first)
   tab.click("Muon: keep 1 in 20")
-  play(tab, 300, 480, second)
+  play(tab, 300, 370, second)
+  expect not is_playing(tab)
+  play(tab, 370, 480, second)
 
   changes = [
     Change { at: 24 * 600, trigger: :jet, prescale: 3 },
@@ -79,7 +86,7 @@ test "a whole night with alarms, a rewind and changes on the fly ends the same a
     Change { at: 125 * 600, trigger: :missing, prescale: 1 },
     Change { at: 181 * 600, trigger: :soft, prescale: 5 },
     Change { at: 201 * 600, trigger: :soft, prescale: 50 },
-    Change { at: 237 * 600, trigger: :soft, prescale: 1 },
+    Change { at: 243 * 600, trigger: :soft, prescale: 1 },
     Change { at: 300 * 600, trigger: :muon, prescale: 20 },
   ]
   entries = model.run(Night(2), changes, 288_000)
@@ -91,13 +98,14 @@ test "a whole night with alarms, a rewind and changes on the fly ends the same a
 type FrameRate = Int where 2 <= it <= 60
 type Milliseconds = Int where 1 <= it <= 900
 type Choice = Int where 0 <= it < 7
-type AlarmIndex = Int where 0 <= it < 3
+type MishapIndex = Int where 0 <= it < 3
 
 type Step =
   | play(Speed, Milliseconds)
   | pause
   | rewind
-  | approach(AlarmIndex)
+  | approach(MishapIndex)
+  | approach_all_clear(MishapIndex)
   | flip_alarm_switch
   | set(Trigger, Choice)
   | reload
@@ -106,6 +114,7 @@ type Steps = List<Step> where it.size <= 8
 
 // What the page should know, kept by the test itself.
 data Session {
+  mishaps: List<Mishap>,
   alarms: List<Int>,
   changes: List<Change> = [],
   now: Int = 0,
@@ -117,6 +126,32 @@ fn playhead(tab: BrowserTab) -> Int {
   tab.attribute(css("#clock"), "data-tick")?.to_int() else panic("the clock has no tick")
 }
 
+fn Session.is_left_on(self, mishap: Mishap, trigger: Trigger, moment: Int) -> Bool {
+  0 <= moment - mishap.until * 600 < model.ticks_left_on(@changes, mishap, trigger)
+}
+
+fn Session.next_stop(self) -> Int {
+  all_clears = @mishaps
+    .filter(mishap => Trigger.all.any(trigger => @is_left_on(mishap, trigger, mishap.until * 600)))
+    .map(mishap => mishap.until * 600)
+  (@alarms + all_clears).filter(at => @stops_at_alarms and at > @now).min() else 288_000
+}
+
+fn Session.approach(edit self, tab: BrowserTab, moment: Int) {
+  minute = moment / 600 - 1
+  go_to_minute(tab, minute)
+
+  // A slider that's set to the minute it already shows hasn't moved.
+  if minute != @now / 600 { @now = minute * 600 }
+}
+
+fn Session.expect_marks(self, tab: BrowserTab) {
+  for trigger in Trigger.all {
+    expect tab.is_visible(css("#lane-{trigger.name} .left-on"))
+      == @mishaps.any(mishap => @is_left_on(mishap, trigger, @now))
+  }
+}
+
 fn Session.play(edit self, tab: BrowserTab, speed: Speed, time: Duration) {
   tab.click(speed.label)
   expect playhead(tab) == @now
@@ -125,7 +160,7 @@ fn Session.play(edit self, tab: BrowserTab, speed: Speed, time: Duration) {
   wait(time)
 
   // How far it gets depends on where the frames fall, but where it has to stop doesn't.
-  stop = @alarms.first_where(alarm => @stops_at_alarms and alarm > @now) else 288_000
+  stop = @next_stop()
   reached = playhead(tab)
   expect @now <= reached <= stop and is_playing(tab) == (reached < stop)
   @now = reached
@@ -151,13 +186,8 @@ fn Session.take_step(edit self, tab: BrowserTab, step: Step) {
       if @now > 0 { tab.click("Rewind 10 minutes") }
       @now = max(@now - 6_000, 0)
     }
-    :approach(index) => {
-      minute = @alarms[index] / 600 - 1
-      go_to_minute(tab, minute)
-
-      // A slider that's set to the minute it already shows hasn't moved.
-      if minute != @now / 600 { @now = minute * 600 }
-    }
+    :approach(index) => @approach(tab, @alarms[index])
+    :approach_all_clear(index) => @approach(tab, @mishaps[index].until * 600)
     :flip_alarm_switch => {
       tab.click("Pause at alarms")
       @stops_at_alarms = not @stops_at_alarms
@@ -187,13 +217,18 @@ fn run_session(number: NightNumber, frame_rate: FrameRate, steps: [Step]) -> Ses
   tab.set_frame_rate(frame_rate)
   tab.type("Night", "Night {number}")
   night = Night(number)
-  var session = Session { alarms: night.mishaps.map(mishap => (mishap.from + 1) * 600) }
+  var session = Session {
+    mishaps: night.mishaps,
+    alarms: night.mishaps.map(mishap => (mishap.from + 1) * 600),
+  }
+
   for step in steps {
     session.take_step(tab, step)
     expect playhead(tab) == session.now and text_of(tab, "#clock") == exact_time(session.now)
     expect tab.count(css(".flag")) == session.changes.size
     expect_shown(tab, model.run(night, session.changes, session.now))
     expect_next_event(tab, night, session.now)
+    session.expect_marks(tab)
   }
 
   session
@@ -223,6 +258,19 @@ test "changes that fall between seconds take effect on their own ticks, at every
   ])
   expect session.changes.size == 5 and session.changes.any(it => it.at % 10 != 0)
   expect session.changes[2].at == session.alarms[0] and session.now > session.changes[3].at
+}
+
+test "a prescale that's raised between seconds stops playback at the all-clear, on any night" {
+  set_time_limit(5m)
+  (number, index, speed) = each((4, 0, Speed.usual), (7, 1, Speed.fast), (10, 2, Speed.fast))
+  session = run_session(number, 13, [
+    :approach(index),
+    :play(:slow, 410),
+    :set(:jet, 3),
+    :approach_all_clear(index),
+    :play(speed, 900),
+  ])
+  expect session.now == session.mishaps[index].until * 600
 }
 
 test "any session on any night shows what the plain model does" (
