@@ -1,5 +1,6 @@
 section { display: grid; grid-template-columns: minmax(0, 1fr); gap: 0.625rem }
 .summary { margin: 0; font-size: 1.0625rem }
+.topic { margin: 0.5rem 0 0; padding-top: 1rem; border-top: 1px solid var(--rule); font-size: 1.0625rem }
 
 .outcome { display: flex; flex-wrap: wrap; align-items: center; gap: 0.25rem 1rem }
 .outcome h3 { width: 7rem; margin: 0; color: var(--dim); font-size: 0.8125rem; font-weight: 400 }

@@ -1,8 +1,10 @@
-// The morning after: her rare events beside the untouched night's, and a table of them all.
+// The morning after: her rare events beside the untouched night's, a table of them all, and how
+// her decisions turned out.
 import fields
 import extra/data_table { DataTable, Query }
 import ./clock { Tick, exact_time }
 import ./hindsight
+import ./mishap_table { MishapTable }
 import ./rare { Sighting, possible_fates }
 import ./tally { Fate }
 
@@ -34,6 +36,8 @@ pub view Debrief() {
     <Outcome label="Your run" sightings={hindsight.mine}/>
     <Outcome label="Left untouched" sightings={hindsight.untouched}/>
     <Events/>
+    <h3 class="topic">"Each mishap"</h3>
+    <MishapTable/>
   </section>
 }
 
@@ -90,9 +94,7 @@ view Events() {
   </DataTable>
 }
 
-// The dashboard is a screen above the table, so the jump has to bring it back into view.
 fn show(at: Tick) {
   hindsight.jump_to(at)
-  Window.focus("notice")
-  Window.scroll_to("top")
+  hindsight.show_desk()
 }

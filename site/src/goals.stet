@@ -18,8 +18,10 @@ pub const physics_wanted: Permille = 880
 pub type Verdict = open | met | missed
 
 // This is rounded up to a tenth of a minute, so a missed goal never looks as if it was met.
-pub fn dead_minutes(detector: Detector) -> F64 {
-  F64(detector.dead_ticks.ceil_div(ticks_per_minute / 10)) / 10.0
+pub fn dead_tenths(dead_ticks: Int) -> Int {
+  claim (result - 1) * ticks_per_minute < 10 * dead_ticks <= result * ticks_per_minute
+
+  dead_ticks.ceil_div(ticks_per_minute / 10)
 }
 
 pub fn dead_time(detector: Detector, is_over: Bool) -> Verdict {

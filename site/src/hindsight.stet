@@ -1,4 +1,5 @@
 // What the trainee is told once the shift is over, and which rare event she's looking into.
+import ./aftermath
 import ./clock { Tick }
 import ./playback
 import ./rare { Sighting }
@@ -15,6 +16,9 @@ fn revealed(replay: Replay) -> List<Sighting> {
 pub live mine = revealed(shift.replay)
 pub live untouched = revealed(shift.untouched)
 pub live chosen = @mine.first_where(sighting => sighting.at == @chosen_tick)
+pub live reports = shift.night.mishaps.map(mishap => {
+  aftermath.report(mishap, shift.replay, shift.untouched, @mine)
+})
 
 // The playhead stops on the event's own tick, where a change is just in time to affect it.
 pub fn jump_to(at: Tick) {
@@ -24,3 +28,16 @@ pub fn jump_to(at: Tick) {
 }
 
 pub fn close() { @chosen_tick = none }
+
+// Goes from the debrief to a mishap or a change, whose notice a chosen event would cover.
+pub fn revisit(at: Tick) {
+  close()
+  playback.pause_at(at)
+  show_desk()
+}
+
+// The dashboard is a screen above the debrief, so a jump from there has to bring it back into view.
+pub fn show_desk() {
+  Window.focus("notice")
+  Window.scroll_to("top")
+}

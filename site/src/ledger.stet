@@ -30,7 +30,7 @@ pub view Ledger() {
 }
 
 pub view Goals() {
-  live dead = goals.dead_minutes(shift.detector)
+  live dead = goals.dead_tenths(shift.detector.dead_ticks)
   live soft = shift.detector.calibration()
   live kept = physics.kept(shift.detector)
 
@@ -39,10 +39,10 @@ pub view Goals() {
     <Goal
       label="Limit dead time"
       tint="dead"
-      share={@dead / F64(dead_minutes_allowed)}
+      share={F64(@dead) / 10.0 / F64(dead_minutes_allowed)}
       verdict={goals.dead_time(shift.detector, playback.is_over)}
     >
-      "{@dead.to_fixed(1)} / {dead_minutes_allowed} min"
+      "{tenths(@dead)} / {dead_minutes_allowed} min"
     </Goal>
     <Goal
       label="Record Soft events"

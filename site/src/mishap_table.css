@@ -1,0 +1,1 @@
+.lapse { color: var(--wary); white-space: normal }
