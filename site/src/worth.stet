@@ -1,0 +1,108 @@
+// What each change was worth, which is found by running the night again without it.
+must not panic
+
+import ./clock { night_ticks }
+import ./goals
+import ./physics
+import ./plan { Change }
+import ./rare
+import ./replay { Replay }
+
+// A shift's result, or the difference between two. Physics kept and dead time are in tenths of a
+// point and of a minute, as they're shown, so that a difference is exactly what she would see.
+pub data Figures { physics: Int, dead: Int, soft: Int, rare: Int }
+
+fn at_dawn(replay: Replay) -> Figures {
+  detector = replay.at(night_ticks)
+  Figures {
+    physics: physics.kept(detector),
+    dead: goals.dead_tenths(detector.dead_ticks),
+    soft: detector.calibration(),
+    rare: rare.sightings(replay).count(seen => seen.fate == :recorded),
+  }
+}
+
+// This makes the same call as her own Take back does.
+fn without(take replay: Replay, change: Change) -> Replay {
+  var after = replay
+  after.take_back(change)
+  after
+}
+
+// Whether taking a change back moves each figure at 06:00 by exactly the opposite of a worth.
+spec fn is_true(worth: Figures, replay: Replay, change: Change) -> Bool {
+  (before, after) = (at_dawn(replay), at_dawn(without(replay, change)))
+  after.physics - before.physics == -worth.physics
+    and after.dead - before.dead == -worth.dead
+    and after.soft - before.soft == -worth.soft
+    and after.rare - before.rare == -worth.rare
+}
+
+fn of_change(replay: Replay, change: Change) -> Figures {
+  claim is_true(result, replay, change)
+  claim terminates
+
+  (now, otherwise) = (at_dawn(replay), at_dawn(without(replay, change)))
+  Figures {
+    physics: now.physics - otherwise.physics,
+    dead: now.dead - otherwise.dead,
+    soft: now.soft - otherwise.soft,
+    rare: now.rare - otherwise.rare,
+  }
+}
+
+// The worths of a replay's first few changes. Each takes as long as making a change does, so
+// they're worked out one at a time.
+pub type Appraisal { replay: Replay, worths: List<Figures> = [] }
+  claim @worths.size <= @replay.plan.changes.size
+  claim every i, worth in @worths { is_true(worth, @replay, @replay.plan.changes[i]) }
+
+pub fn Appraisal.new(take replay: Replay) -> Appraisal { Appraisal { replay } }
+
+pub fn Appraisal.is_complete(self) -> Bool { @worths.size == @replay.plan.changes.size }
+
+pub fn Appraisal.add_next(edit self) {
+  claim @replay == old @replay
+  claim @worths.size == min(old @worths.size + 1, @replay.plan.changes.size)
+
+  change = @replay.plan.changes.get(@worths.size) else return
+  @worths.push(of_change(@replay, change))
+}
+
+// This is the only way to read the worths, so none can be shown for a plan that it isn't true of.
+pub fn Appraisal.worths_for(self, current: Replay) -> List<Figures> {
+  claim result.size <= current.plan.changes.size
+  claim every i, worth in result { is_true(worth, current, current.plan.changes[i]) }
+  claim if current == @replay and @is_complete() { result.size == current.plan.changes.size }
+
+  if current == @replay { @worths } else { [] }
+}
+
+// The position of the first worth that gained the most physics, if any gained some.
+pub fn most_gained(worths: [Figures]) -> Size? {
+  claim (result is none) == every worth in worths { worth.physics <= 0 }
+  claim if result is some(best) {
+    best < worths.size and every i, worth in worths {
+      worth.physics < worths[best].physics or (worth.physics == worths[best].physics and best <= i)
+    }
+  }
+
+  most = try worths.max_by(worth => worth.physics)
+  if most.physics <= 0 { return none }
+  worths.find_where(worth => worth.physics == most.physics)
+}
+
+// The position of the first worth that cost the most physics, if any cost some.
+pub fn most_lost(worths: [Figures]) -> Size? {
+  claim (result is none) == every worth in worths { worth.physics >= 0 }
+  claim if result is some(worst) {
+    worst < worths.size and every i, worth in worths {
+      worth.physics > worths[worst].physics
+        or (worth.physics == worths[worst].physics and worst <= i)
+    }
+  }
+
+  least = try worths.min_by(worth => worth.physics)
+  if least.physics >= 0 { return none }
+  worths.find_where(worth => worth.physics == least.physics)
+}
