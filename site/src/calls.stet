@@ -91,5 +91,7 @@ pub fn next_stop(calls: [Call], from: Tick, until: Tick) -> Tick? {
     if call.stops_playback() and from < call.at <= until { result is some(at) and at <= call.at }
   }
 
-  calls.filter(call => call.stops_playback() and from < call.at <= until).min_by(call => call.at)?.at
+  calls
+    .filter(call => call.stops_playback() and from < call.at <= until)
+    .min_by(call => call.at)?.at
 }

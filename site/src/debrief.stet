@@ -7,6 +7,7 @@ import ./hindsight
 import ./mishap_table { MishapTable }
 import ./rare { Sighting, possible_fates }
 import ./tally { Fate }
+import ./worth_table { WorthTable }
 
 data Row { at: Tick, species: Text, trigger: Text, mine: Fate, untouched: Fate, reason: Text }
 Row is fields.Fields
@@ -38,6 +39,8 @@ pub view Debrief() {
     <Events/>
     <h3 class="topic">"Each mishap"</h3>
     <MishapTable/>
+    <h3 class="topic">"What each change was worth"</h3>
+    <WorthTable/>
   </section>
 }
 

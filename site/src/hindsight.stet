@@ -5,8 +5,10 @@ import ./playback
 import ./rare { Sighting }
 import ./replay { Replay }
 import ./shift
+import ./worth { Appraisal, Figures }
 
 var chosen_tick: Tick? = none
+var appraisal: Appraisal? = none
 
 // Everything about rare events comes from here, so no view can give one away early.
 fn revealed(replay: Replay) -> List<Sighting> {
@@ -16,9 +18,25 @@ fn revealed(replay: Replay) -> List<Sighting> {
 pub live mine = revealed(shift.replay)
 pub live untouched = revealed(shift.untouched)
 pub live chosen = @mine.first_where(sighting => sighting.at == @chosen_tick)
+
 pub live reports = shift.night.mishaps.map(mishap => {
   aftermath.report(mishap, shift.replay, shift.untouched, @mine)
 })
+
+// The worths of as many of her current changes, from the first on, as have been worked out.
+pub live worths: List<Figures> = @appraisal?.worths_for(shift.replay) else []
+
+task appraise {
+  run while playback.has_reached_dawn
+  restart on shift.night.number, shift.plan
+
+  @appraisal = Appraisal(shift.replay)
+  for _ in 0..shift.plan.changes.size {
+    // The desk gets its turn to draw and to answer between one change and the next.
+    await sleep(10ms)
+    if edit @appraisal is some(appraisal) { appraisal.add_next() }
+  }
+}
 
 // The playhead stops on the event's own tick, where a change is just in time to affect it.
 pub fn jump_to(at: Tick) {

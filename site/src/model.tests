@@ -63,7 +63,11 @@ pub const lanes: List<Text> = ["soft", "jet", "photon", "muon", "missing", "buff
 pub fn shares(entries: [Entry]) -> List<Int> {
   [Trigger.jet, :photon, :muon, :missing].map(trigger => {
     real = entries.filter(it => it.crossing == :collision(trigger))
-    if real.is_empty() { 1000 } else { real.count(it => it.fate == Fate.recorded) * 1000 / real.size }
+    if real.is_empty() {
+      1000
+    } else {
+      real.count(it => it.fate == Fate.recorded) * 1000 / real.size
+    }
   })
 }
 

@@ -31,7 +31,9 @@ pub view LeftOnMark(trigger: Trigger) {
   live is_marked = left_on.is_marked(shift.plan, shift.night.mishaps, trigger, playback.now)
 
   if @is_marked {
-    <span class="left-on" data-tip="Its prescale is still higher than before the mishap.">"left on"</span>
+    <span class="left-on" data-tip="Its prescale is still higher than before the mishap.">
+      "left on"
+    </span>
   }
 }
 

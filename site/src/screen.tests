@@ -12,7 +12,9 @@ pub fn open_saved(night: Int, progress: Str) -> BrowserTab {
 
 // Opens the first night at 22:00, with some changes already made.
 pub fn open_with(changes: [Change]) -> BrowserTab {
-  saved = changes.map(it => "\{\"at\":{it.at},\"trigger\":\"{it.trigger.name}\",\"prescale\":{it.prescale}\}")
+  saved = changes.map(
+    it => "\{\"at\":{it.at},\"trigger\":\"{it.trigger.name}\",\"prescale\":{it.prescale}\}"
+  )
   open_saved(1, `{"changes":[` + saved.join(",") + `]}`)
 }
 

@@ -59,8 +59,6 @@ pub type Appraisal { replay: Replay, worths: List<Figures> = [] }
 
 pub fn Appraisal.new(take replay: Replay) -> Appraisal { Appraisal { replay } }
 
-pub fn Appraisal.is_complete(self) -> Bool { @worths.size == @replay.plan.changes.size }
-
 pub fn Appraisal.add_next(edit self) {
   claim @replay == old @replay
   claim @worths.size == min(old @worths.size + 1, @replay.plan.changes.size)
@@ -73,7 +71,7 @@ pub fn Appraisal.add_next(edit self) {
 pub fn Appraisal.worths_for(self, current: Replay) -> List<Figures> {
   claim result.size <= current.plan.changes.size
   claim every i, worth in result { is_true(worth, current, current.plan.changes[i]) }
-  claim if current == @replay and @is_complete() { result.size == current.plan.changes.size }
+  claim if current == @replay { result == @worths }
 
   if current == @replay { @worths } else { [] }
 }

@@ -10,7 +10,7 @@ fn replay_of(changes: [Change], night: Int = 1) -> Replay {
 
 fn appraised(replay: Replay) -> Appraisal {
   var appraisal = Appraisal(replay)
-  while not appraisal.is_complete() { appraisal.add_next() }
+  for _ in replay.plan.changes { appraisal.add_next() }
   appraisal
 }
 
