@@ -46,7 +46,7 @@ body { background: var(--room); color: var(--bright) }
 .tint-missing { --tint: #d193ff }
 .tint-buffer { --tint: #bcd6ee }
 .tint-dead { --tint: var(--bad) }
-.tint-physics { --tint: var(--good) }
+.tint-physics { --tint: var(--bright) }
 
 /* A row of buttons, of which one is lit. */
 .choices { display: flex; gap: 2px }
