@@ -30,7 +30,7 @@
 }
 
 .playhead { position: absolute; inset-block: -1px 0; width: 1px; background: #e2edf899; box-shadow: 0 0 8px #9fd8ff; pointer-events: none }
-.scale { position: absolute; top: 2px; left: calc(100% + 0.375rem); font: 0.625rem var(--mono); color: var(--dim); white-space: nowrap; cursor: default }
+.scale { position: absolute; top: 1px; left: calc(100% + 0.375rem); font: 0.625rem var(--mono); color: var(--dim); white-space: nowrap; cursor: default }
 
 .rare .heading { grid-template-columns: 1fr auto; align-items: center }
 .rare { min-height: 4.125rem }

@@ -1,5 +1,6 @@
 // The buttons that set a trigger's prescale, the mark on one that's left on, and the flags that
 // show its changes on the trace.
+import ./flags { row_count }
 import ./left_on
 import ./playback
 import ./shift
@@ -38,11 +39,16 @@ pub view LeftOnMark(trigger: Trigger) {
 }
 
 pub view ChangeFlags(trigger: Trigger) {
-  live changes = shift.plan.changes.filter(change => change.trigger == trigger)
+  live placed = flags.laid_out(shift.plan.changes.filter(change => change.trigger == trigger))
 
-  for change in @changes key change.at {
-    <span class="flag" class.ahead={change.at > playback.now} style.left="{across(change.at)}%">
-      <span>"1:{change.prescale}"</span>
+  for flag in @placed key flag.change.at {
+    <span
+      class="flag"
+      class.ahead={flag.change.at > playback.now}
+      style.left="{across(flag.change.at)}%"
+      style.max-width="{flag.next_in_row.map(next => across(next) - across(flag.change.at)) else 100.0}%"
+    >
+      <span style.top="{100.0 * F64(flag.row) / F64(row_count)}%">"1:{flag.change.prescale}"</span>
     </span>
   }
 }

@@ -40,9 +40,9 @@ pub fn click_at(tab: BrowserTab, selector: Str, x: F64, y: F64) {
   tab.pointer_up()
 }
 
-// The number in an element's one inline style, such as 62.5 for "left: 62.5%".
+// The number in an element's first inline style, such as 62.5 for "left: 62.5%".
 pub fn style_number(tab: BrowserTab, selector: Str) -> F64 {
   style = tab.attribute(css(selector), "style") else panic("the element has no style")
-  (_, some(value)) = style.cut(':') else panic("the style is empty")
-  value.replace("%", "").replace(";", "").trim().to_float() else panic("the style isn't a number")
+  (_, some(value)) = style.cut(';').0.cut(':') else panic("the style is empty")
+  value.replace("%", "").trim().to_float() else panic("the style isn't a number")
 }
