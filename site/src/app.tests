@@ -1,5 +1,7 @@
 import test_tabs { css, open_tab, wait }
-import ./screen { click_at, go_to_minute, text_of }
+import ./cases { change_at, minute_of }
+import ./screen { click_at, go_to_minute, open_with, text_of }
+import ./triggers { Trigger }
 
 with test_tabs
 
@@ -25,6 +27,29 @@ test "the night waits while the guide is open" {
   expect not tab.is_visible("How the desk works")
 }
 
+test "the guide explains the third goal, the mark and the debrief" {
+  tab = open_tab("/")
+  tab.click("How it works")
+  for phrase in ["88.0% of the physics", "10 minutes before the mishap began", "don't add up"] {
+    expect tab.has_text(css(".guide"), phrase)
+  }
+}
+
+test "the marks, the goals and the debrief's lists fit a phone, a tablet and a laptop" {
+  set_time_limit(2m)
+  tab = open_with(Trigger.all.map(trigger => change_at("00:00", trigger, 50)))
+  tab.click("Run to the end of the shift")
+  go_to_minute(tab, minute_of("01:23"))
+  wait(100ms)
+  expect tab.count(css(".left-on")) == 5 and tab.count(css(".lapse")) == 5
+  for width in [320, 740, 1200] {
+    tab.resize(width, 800)
+    for part in ["html", "#lane-missing .heading", "#goals", "#mishaps > div", "#worths > div"] {
+      expect not tab.overflows_horizontally(css(part))
+    }
+  }
+}
+
 test "the page fits a phone, a tablet and a laptop, before and after the reveal" {
   set_time_limit(2m)
   tab = open_tab("/")
@@ -37,7 +62,7 @@ test "the page fits a phone, a tablet and a laptop, before and after the reveal"
 test "the whole desk is in view at once on a laptop" {
   set_time_limit(2m)
   (width, height) = each((1280, 720), (1366, 768))
-  tab = open_tab("/")
+  tab = open_with(Trigger.all.map(trigger => change_at("00:00", trigger, 50)))
   tab.resize(width, height)
   for minute in [0, 117, 203, 480] {
     go_to_minute(tab, minute)
