@@ -38,6 +38,7 @@ fn stretch(plan: Plan, mishap: Mishap, trigger: Trigger) -> Stretch? {
   lowered = plan.changes.first_where(
     change => change.trigger == trigger and change.at > from and change.prescale <= usual
   )
+  prove if lowered is some(change) { plan.prescale(trigger, change.at) <= usual }
   Stretch { trigger, from, until: lowered?.at else night_ticks }
 }
 

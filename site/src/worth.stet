@@ -4,7 +4,7 @@ must not panic
 import ./clock { night_ticks }
 import ./goals
 import ./physics
-import ./plan { Change }
+import ./plan { Change, is_gone, others_stay }
 import ./rare
 import ./replay { Replay }
 
@@ -24,6 +24,9 @@ fn at_dawn(replay: Replay) -> Figures {
 
 // This makes the same call as her own Take back does.
 fn without(take replay: Replay, change: Change) -> Replay {
+  claim result.night == replay.night
+  claim is_gone(change, result.plan) and others_stay(change, replay.plan, result.plan)
+
   var after = replay
   after.take_back(change)
   after
