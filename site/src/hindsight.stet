@@ -24,7 +24,11 @@ pub live reports = shift.night.mishaps.map(mishap => {
 })
 
 // The worths of as many of her current changes, from the first on, as have been worked out.
-pub live worths: List<Figures> = @appraisal?.worths_for(shift.replay) else []
+pub live worths: List<Figures> = if playback.has_reached_dawn {
+  @appraisal?.worths_for(shift.replay) else []
+} else {
+  []
+}
 
 task appraise {
   run while playback.has_reached_dawn
