@@ -16,7 +16,11 @@ pub data Call {
   left_on: List<Stretch> = [],
 }
 
-pub fn Call.stops_playback(self) -> Bool { @is_alarm or not @left_on.is_empty() }
+pub fn Call.stops_playback(self) -> Bool {
+  claim if @is_alarm { result }
+
+  @is_alarm or not @left_on.is_empty()
+}
 
 // This is when the beam has lost a quarter of its brightness, which is before any night's mishaps.
 const fading_minute = 87

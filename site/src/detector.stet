@@ -35,6 +35,7 @@ pub type Detector {
   claim 0 <= @buffered_ticks <= @ticks * buffer_size
   claim every i in 0..trigger_count { @passed[i] <= @fired[i] <= @tally.total() }
   claim every i in 0..trigger_count { @real_recorded[i] <= @real[i] <= @fired[i] }
+  claim every i in 0..trigger_count { @real_recorded[i] <= @tally.recorded }
   claim 0 <= @progress < ticks_per_minute
 
 pub fn Detector.new() -> Detector { Detector {} }
