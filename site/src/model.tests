@@ -88,3 +88,13 @@ pub fn ticks_left_on(changes: [Change], mishap: Mishap, trigger: Trigger) -> Int
 
   count
 }
+
+// What the goals show at 06:00, and whether each is met: dead time in tenths of a minute, Soft
+// events, and physics kept in tenths of a point.
+pub fn goals_at_dawn(night: Night, changes: [Change]) -> List<(Int, Bool)> {
+  entries = run(night, changes, 288_000)
+  dead = entries.count(it => it.waiting == 12).ceil_div(60)
+  soft = entries.count(it => it.crossing == :collision(:soft) and it.fate == Fate.recorded)
+  kept = shares(entries).sum() / 4
+  [(dead, dead <= 240), (soft, soft >= 10_500), (kept, kept >= 880)]
+}
