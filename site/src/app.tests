@@ -69,6 +69,9 @@ test "the whole desk is in view at once on a laptop" {
     for panel in tab.bounding_boxes(css(".desk .panel, .wall .panel")) {
       expect panel.y >= 0.0 and panel.y + panel.height <= F64(height)
     }
+
+    // The event picture gets what the other panels leave, and it has no more to give.
+    expect tab.bounding_box(css("#display svg")).height >= 94.7
   }
 }
 

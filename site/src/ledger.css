@@ -1,8 +1,11 @@
 section, dl { display: grid; gap: 0.4375rem; margin: 0 }
+dl { grid-template-columns: 1fr 1fr; column-gap: 0.75rem }
 
-dl div { display: flex; justify-content: space-between; padding-left: 0.5rem; border-left: 2px solid var(--tint); line-height: 1.2 }
+/* A fate's count sits beside its name, with its meaning and the untouched count below. */
+dl b { position: absolute; top: 0; right: 0 }
+dl div { position: relative; padding-left: 0.5rem; border-left: 2px solid var(--tint); line-height: 1.2 }
 dt { color: var(--tint); font-size: 0.8125rem; font-weight: 600 }
-dd { margin: 0; font-family: var(--mono); font-size: 0.875rem; text-align: right }
+dd { margin: 0; font-family: var(--mono); font-size: 0.8125rem }
 small { display: block; color: var(--dim); font-size: 0.6875rem; font-weight: 400 }
 
 .goal { display: grid; grid-template-columns: 1fr auto; align-items: baseline; gap: 0.125rem; font-size: 0.8125rem }
