@@ -1,4 +1,6 @@
-// The running totals: what became of every event so far, and how the shift's goals stand.
+// The running totals: what became of every event so far, and how the shift's goals stand and
+// where they're heading.
+import ./forecast
 import ./goals { Verdict, calibration_wanted, dead_minutes_allowed, physics_wanted }
 import ./physics
 import ./playback
@@ -34,6 +36,9 @@ pub view Goals() {
   live soft = shift.detector.calibration()
   live kept = physics.kept(shift.detector)
 
+  // This doesn't read the playhead, so playback never works it out again.
+  live forecasts = forecast.of_replay(shift.replay)
+
   <section id="goals" class="panel">
     <header><h2>"Goals by 06:00"</h2></header>
     <Goal
@@ -41,6 +46,8 @@ pub view Goals() {
       tint="dead"
       share={F64(@dead) / 10.0 / F64(dead_minutes_allowed)}
       verdict={goals.dead_time(shift.detector, playback.is_over)}
+      at_dawn="{tenths(@forecasts.dead.figure)} min"
+      is_on_course={@forecasts.dead.is_on_course}
     >
       "{tenths(@dead)} / {dead_minutes_allowed} min"
     </Goal>
@@ -49,6 +56,8 @@ pub view Goals() {
       tint="soft"
       share={F64(@soft) / F64(calibration_wanted)}
       verdict={goals.calibration(shift.detector, playback.is_over)}
+      at_dawn={@forecasts.soft.figure.with_commas()}
+      is_on_course={@forecasts.soft.is_on_course}
     >
       "{@soft.with_commas()} / {calibration_wanted.with_commas()}"
     </Goal>
@@ -57,10 +66,13 @@ pub view Goals() {
       tint="physics"
       share={F64(@kept) / F64(physics_wanted)}
       verdict={goals.physics_kept(shift.detector, playback.is_over)}
+      at_dawn="{tenths(@forecasts.physics.figure)}%"
+      is_on_course={@forecasts.physics.is_on_course}
     >
       "{tenths(@kept)}% / {tenths(physics_wanted)}%"
     </Goal>
-    <Shares/>
+    // The shares lie just under a forecast, and mustn't be taken for part of it.
+    <div class="so-far"><small>"So far"</small><Shares/></div>
   </section>
 }
 
@@ -74,12 +86,28 @@ view Shares() {
   </ul>
 }
 
-view Goal(label: Str, tint: Literal, share: F64, verdict: Verdict, children: view()) {
+view Goal(
+  label: Str,
+  tint: Literal,
+  share: F64,
+  verdict: Verdict,
+  at_dawn: Str,
+  is_on_course: Bool,
+  children: view(),
+) {
   <div class="goal tint-{tint}">
     <span>
       {label} if verdict != :open { <em class="verdict {verdict.name}">{verdict.name}</em> }
     </span>
     <span class="figure">children()</span>
     <div class="bar"><span style.width="{(100.0 * min(share, 1.0)).round_to(1)}%"></span></div>
+    if not playback.is_over {
+      <p class="forecast" class.on-course={is_on_course}>
+        "Forecast for 06:00: " <b>{at_dawn}</b> " "
+        <span class="course">
+          if is_on_course { "on course" } else { "off course" }
+        </span>
+      </p>
+    }
   </div>
 }

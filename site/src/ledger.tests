@@ -1,4 +1,4 @@
-import test_tabs { css, open_tab }
+import test_tabs { BrowserTab, css, open_tab, wait }
 import ./cases { minute_of }
 import ./model
 import ./night { Night }
@@ -109,4 +109,129 @@ test "a careful shift meets all three goals" {
   tab.click("Run to the end of the shift")
   expect tab.texts(css(".verdict")) == ["met", "met", "met"]
   expect tab.texts(css("#goals .figure")) == ["19.8 / 24 min", "10,723 / 10,500", "89.8% / 88.0%"]
+}
+
+// The three forecasts, without the words that each begins with.
+fn forecasts(tab: BrowserTab) -> Text {
+  tab.texts(css(".forecast")).join(" | ").replace("Forecast for 06:00: ", "")
+}
+
+const untouched_forecasts = "110.5 min off course | 10,057 off course | 74.9% off course"
+const forgetful_forecasts = "19.8 min on course | 5,013 off course | 80.5% off course"
+const careful_forecasts = "19.8 min on course | 10,723 on course | 89.8% on course"
+
+// She makes the changes of `cases.forgetful` by hand, and is left paused at 23:57.
+fn open_forgetful() -> BrowserTab {
+  tab = open_tab("/")
+  tab.click("Soft: keep 1 in 5")
+  go_to_minute(tab, minute_of("23:57"))
+  tab.click("Photon: keep 1 in 20")
+  tab
+}
+
+test "forecasts show from 22:00, give way to the verdicts at 06:00, and come back with a rewind" {
+  tab = open_tab("/")
+  expect text_of(tab, ".tint-dead .forecast") == "Forecast for 06:00: 110.5 min off course"
+  expect forecasts(tab) == untouched_forecasts and tab.count(css(".verdict")) == 0
+  for time in ["02:00", "05:59"] {
+    go_to_minute(tab, minute_of(time))
+    expect forecasts(tab) == untouched_forecasts and tab.texts(css(".verdict")) == ["missed"]
+    expect tab.count(css(".mark, #debrief")) == 0
+  }
+
+  tab.click("Run to the end of the shift")
+  expect forecasts(tab) == "" and tab.count(css(".verdict")) == 3
+  tab.click("Rewind 10 minutes")
+  expect forecasts(tab) == untouched_forecasts and tab.count(css(".mark, #debrief")) == 41
+}
+
+test "forecasts answer each prescale at once, and leave the figures so far and the secret alone" {
+  tab = open_tab("/")
+  tab.click("Soft: keep 1 in 5")
+  expect forecasts(tab) == "83.2 min off course | 4,296 off course | 82.0% off course"
+  tab.click("Soft: keep 1 in 1")
+  for name in ["Jet", "Photon", "Muon", "Missing energy"] { tab.click("{name}: keep 1 in 50") }
+  expect forecasts(tab) == "7.6 min on course | 25,587 on course | 1.9% off course"
+  expect tab.texts(css(".on-course b")) == ["7.6 min", "25,587"]
+  expect tab.texts(css("#goals .figure")) == ["0.0 / 24 min", "0 / 10,500", "100.0% / 88.0%"]
+  tab.reload()
+  expect tab.count(css(".verdict, .mark, #debrief")) == 0
+  expect tab.texts(css("#lane-rare li")) == ["? recorded", "? skipped", "? lost"]
+}
+
+test "a goal that's already met keeps its forecast" {
+  tab = open_with(cases.ruinous)
+  go_to_minute(tab, minute_of("05:00"))
+  expect tab.texts(css(".tint-soft .verdict, .tint-soft .course")) == ["met", "on course"]
+}
+
+test "forecasts hold still while she plays, at any speed, and after a reload" {
+  set_time_limit(2m)
+  (speed, from, time) = each(
+    ("Real time", "01:22", 61s),
+    ("1 min/s", "01:00", 24s),
+    ("4 min/s", "23:57", 23s),
+    ("15 min/s", "23:57", 7s),
+  )
+  tab = open_forgetful()
+  tab.set_frame_rate(4)
+  go_to_minute(tab, minute_of(from))
+  always(
+    () => forecasts(tab) == forgetful_forecasts,
+    () => {
+      tab.click(speed)
+      tab.click("Play")
+      wait(time)
+    },
+  )
+
+  tab.reload()
+  expect text_of(tab, "#clock") == "01:23:00" and forecasts(tab) == forgetful_forecasts
+}
+
+test "physics kept is on course at 88.0%, and off course at 87.9%" {
+  tab = open_forgetful()
+  go_to_minute(tab, minute_of("01:56"))
+  tab.click("Photon: keep 1 in 1")
+  expect forecasts(tab) == "28.4 min off course | 4,953 off course | 88.0% on course"
+  tab.click("Take back the Photon change at 01:56:00")
+  go_to_minute(tab, minute_of("01:57"))
+  tab.click("Photon: keep 1 in 1")
+  expect forecasts(tab).ends_with(" | 87.9% off course")
+}
+
+test "a careful shift tries prescales at 03:02, and ends just as her last one forecast" {
+  tab = open_with(cases.careful[..7])
+  go_to_minute(tab, minute_of("03:02"))
+  for (prescale, expected) in [
+    (50, "16.6 min on course | 4,390 off course | 90.3% on course"),
+    (2, "18.1 min on course | 7,544 off course | 90.1% on course"),
+    (1, careful_forecasts),
+  ] {
+    tab.click("Soft: keep 1 in {prescale}")
+    expect forecasts(tab) == expected
+    expect tab.texts(css("#goals .figure")) == ["10.7 / 24 min", "4,257 / 10,500", "88.1% / 88.0%"]
+  }
+
+  tab.click("Run to the end of the shift")
+  expect tab.texts(css("#goals .figure")) == ["19.8 / 24 min", "10,723 / 10,500", "89.8% / 88.0%"]
+}
+
+test "forecasts follow Take back and Start over, from whichever tab" {
+  tab = open_with(cases.careful)
+  go_to_minute(tab, minute_of("03:02"))
+  actor = if each(true, false) { tab } else { open_tab("/") }
+  actor.click("Take back the Soft change at 03:02:00")
+  expect forecasts(tab) == "16.6 min on course | 4,390 off course | 90.3% on course"
+  actor.click("Start over")
+  actor.click("Erase and start over")
+  expect forecasts(tab) == untouched_forecasts
+}
+
+test "each night has its own forecasts" {
+  tab = open_forgetful()
+  tab.type("Night", "Night 2")
+  expect forecasts(tab) == "111.0 min off course | 10,289 off course | 76.4% off course"
+  tab.type("Night", "Night 1")
+  expect forecasts(tab) == forgetful_forecasts
 }
