@@ -27,10 +27,15 @@ test "the night waits while the guide is open" {
   expect not tab.is_visible("How the desk works")
 }
 
-test "the guide explains the third goal, the mark and the debrief" {
+test "the guide explains the third goal, the forecasts, the mark and the debrief" {
   tab = open_tab("/")
   tab.click("How it works")
-  for phrase in ["88.0% of the physics", "10 minutes before the mishap began", "don't add up"] {
+  for phrase in [
+    "88.0% of the physics",
+    "at 06:00 if you change nothing more",
+    "10 minutes before the mishap began",
+    "don't add up",
+  ] {
     expect tab.has_text(css(".guide"), phrase)
   }
 }
@@ -57,6 +62,18 @@ test "the page fits a phone, a tablet and a laptop, before and after the reveal"
   expect not tab.overflows_horizontally(css("html"))
   tab.click("Run to the end of the shift")
   expect not tab.overflows_horizontally(css("html"))
+}
+
+test "the forecasts and the totals fit a small phone, with nothing cut off or overlapping" {
+  set_time_limit(2m)
+  tab = open_with(cases.careful)
+  tab.resize(320, 800)
+  for minute in [0, 479] {
+    go_to_minute(tab, minute)
+    for part in ["html", "#goals", "#ledger"] { expect not tab.overflows_horizontally(css(part)) }
+    labels = tab.bounding_boxes(css("#goals :is(h2, small, li, .figure, .forecast > *)"))
+    for i, label in labels { expect not labels[..i].any(other => other.overlaps(label)) }
+  }
 }
 
 test "the whole desk is in view at once on a laptop" {

@@ -60,6 +60,12 @@ view Judging() {
     "is 100.0% until its first collision. Physics kept is the mean of the four. All are rounded "
     "down to a tenth, and the goal is judged only at 06:00."
   </p>
+  <h3>"Forecasts"</h3>
+  <p>
+    "A goal's forecast is exactly what it will show at 06:00 if you change nothing more, taking in "
+    "the fading beam, the mishaps to come and any of your changes that are still ahead. It's “on "
+    "course” if that would meet the goal and “off course” if not, so pause and try a few prescales."
+  </p>
   <h3>"Left on"</h3>
   <p>
     "A mishap begins a minute before its alarm. If a trigger's prescale is higher at the "

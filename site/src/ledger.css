@@ -7,6 +7,7 @@ dl div { position: relative; padding-left: 0.5rem; border-left: 2px solid var(--
 dt { color: var(--tint); font-size: 0.8125rem; font-weight: 600 }
 dd { margin: 0; font-family: var(--mono); font-size: 0.8125rem }
 small { display: block; color: var(--dim); font-size: 0.6875rem; font-weight: 400 }
+header small { margin-left: -0.5rem; font-size: 0.625rem; font-style: italic; line-height: 1; white-space: nowrap }
 
 /* The forecast's row stays when it goes at 06:00, so that nothing moves. */
 .goal { display: grid; grid-template: auto auto minmax(1.0625rem, auto) / 1fr auto; align-items: baseline; gap: 0.125rem; font-size: 0.8125rem; line-height: 1.2 }

@@ -39,8 +39,13 @@ pub view Goals() {
   // This doesn't read the playhead, so playback never works it out again.
   live forecasts = forecast.of_replay(shift.replay)
 
+  live has_later_changes = shift.plan.changes.last() is some(last) and last.at > playback.now
+
   <section id="goals" class="panel">
-    <header><h2>"Goals by 06:00"</h2></header>
+    <header>
+      <h2>"Goals by 06:00"</h2>
+      if @has_later_changes { <small>"Forecasts count later changes"</small> }
+    </header>
     <Goal
       label="Limit dead time"
       tint="dead"

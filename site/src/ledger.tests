@@ -235,3 +235,12 @@ test "each night has its own forecasts" {
   tab.type("Night", "Night 1")
   expect forecasts(tab) == forgetful_forecasts
 }
+
+test "after a rewind, forecasts count the changes that are still ahead, and say so" {
+  tab = open_with(cases.careful)
+  for (time, is_ahead) in [("03:02", false), ("03:01", true), ("22:00", true)] {
+    go_to_minute(tab, minute_of(time))
+    expect forecasts(tab) == careful_forecasts
+    expect tab.is_visible("Forecasts count later changes") == is_ahead
+  }
+}

@@ -211,6 +211,24 @@ fn expect_next_event(tab: BrowserTab, night: Night, now: Int) {
   }
 }
 
+// She has made her last change, so the forecasts have to be what the goals go on to show.
+fn expect_forecasts_come_true(tab: BrowserTab, night: Night, changes: [Change]) {
+  [dead, soft, kept] = model.goals_at_dawn(night, changes) else panic("there aren't three goals")
+  figures: List<Text> = ["{dead.0 / 10}.{dead.0 % 10}", soft.0.with_commas(), percent(kept.0)]
+  are_met = [dead.1, soft.1, kept.1]
+  if playhead(tab) < 288_000 {
+    expect tab.texts(css(".forecast b")).map(first_word) == figures
+    expect tab.texts(css(".course")).map(it => it == "on course") == are_met
+    tab.click("Run to the end of the shift")
+  }
+
+  expect tab.texts(css("#goals .figure")).map(first_word) == figures
+  expect tab.texts(css(".verdict")).map(it => it == "met") == are_met
+  expect tab.count(css(".forecast")) == 0
+}
+
+fn first_word(text: Text) -> Text { text.cut(' ').0 }
+
 // After every step, the page has to show what the plain model makes of the changes so far.
 fn run_session(number: NightNumber, frame_rate: FrameRate, steps: [Step]) -> Session {
   tab = open_tab("/")
@@ -231,6 +249,7 @@ fn run_session(number: NightNumber, frame_rate: FrameRate, steps: [Step]) -> Ses
     session.expect_marks(tab)
   }
 
+  expect_forecasts_come_true(tab, night, session.changes)
   session
 }
 
