@@ -39,4 +39,7 @@ aside { display: flex; flex-direction: column; gap: var(--gutter) }
 @media (max-width: 44rem) and (min-height: 34rem) {
   .desk :global(.transport) { position: sticky; z-index: 2; top: 0 }
   .desk :global(#load) { position: sticky; z-index: 2; bottom: 0 }
+
+  /* Turning a table's page scrolls to its first row, which mustn't end up under the clock. */
+  main :global(#debrief [id]) { scroll-margin-top: 8rem }
 }

@@ -36,7 +36,7 @@ pub view Debrief() {
     </p>
     <Outcome label="Your run" sightings={hindsight.mine}/>
     <Outcome label="Left untouched" sightings={hindsight.untouched}/>
-    <Events/>
+    <div id="events"><Events/></div>
     <h3 class="topic">"Each mishap"</h3>
     <MishapTable/>
     <h3 class="topic">"What each change was worth"</h3>
@@ -59,8 +59,8 @@ view Outcome(label: Str, sightings: [Sighting]) {
 }
 
 view Events() {
-  // One page has room for all of a night's rare events.
-  var query = Query { page_size: 50 }
+  // It has pages and doesn't scroll, since a browser may hide the scrollbar.
+  var query = Query { page_size: 10 }
   live columns = [
     data_table.column("at", "Time", searchable: false),
     data_table.column("species", "Event", filter: true),
@@ -78,7 +78,7 @@ view Events() {
     on.query: @query = value,
   )
 
-  <DataTable table={@table} label="Rare events" style.max-height="28rem">
+  <DataTable table={@table} label="Rare events">
     view cell(row, field) {
       match field {
         "at" => <button

@@ -1,8 +1,9 @@
 import test_tabs { css, open_tab }
+import ./clock { exact_time }
 import ./model
 import ./night { Night }
 import ./plan { Change }
-import ./screen { style_number, text_of }
+import ./screen { set_page_size, style_number, text_of }
 
 with test_tabs
 
@@ -34,6 +35,7 @@ test "the debrief compares her night with the untouched one" {
     "{fates.count(it => it.1 == :lost)} lost",
   ]
   expect style_number(tab, ".parts .tint-skipped") == F64(fates.count(it => it.0 == :skipped))
+  set_page_size(tab, "#events", 50)
   for i, reason in tab.texts(css(".reason")) {
     expect reason.starts_with("The buffer was full") == (fates[i].0 == :lost)
     expect (reason == "Your prescale kept only 1 in 2 Photon events.") == (fates[i].0 == :skipped)
@@ -53,4 +55,17 @@ test "a row of the table jumps to its event, and brings the dashboard back into 
   tab.click("Jump to 22:32:04")
   expect text_of(tab, "#notice h2") == "22:32:04 A Fourfold Wisp was lost"
   expect text_of(tab, "#clock") == "22:32:04" and tab.bounding_box(css("#lane-beam")).y > 0.0
+}
+
+test "the table says which ten of the forty it shows, and its pages have each of them once" {
+  tab = open_tab("/")
+  tab.click("Run to the end of the shift")
+  times = rare.of_night(Night(1)).map(event => exact_time(event.at))
+  for from in 0..40 by 10 {
+    if from > 0 { tab.click("Next page") }
+    expect tab.is_visible("{from + 1}–{from + 10} of 40")
+    expect tab.texts(css("#events .row-link")) == times[from..from + 10]
+  }
+
+  expect tab.is_disabled("Next page")
 }

@@ -33,6 +33,12 @@ pub fn text_of(tab: BrowserTab, selector: Str) -> Text {
 
 pub fn go_to_minute(tab: BrowserTab, minute: Int) { tab.type("Time of night", "{minute}") }
 
+// Chooses how many rows a page has, in the table that's inside an element.
+pub fn set_page_size(tab: BrowserTab, selector: Str, rows: Int) {
+  // On a phone, a table has another select for its order.
+  tab.type(css("{selector} select:has(option[value='100'])"), "{rows}")
+}
+
 // Clicks whatever is at a point, which is in pixels from an element's top left corner.
 pub fn click_at(tab: BrowserTab, selector: Str, x: F64, y: F64) {
   tab.point_at(css(selector), x, y)

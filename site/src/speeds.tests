@@ -7,7 +7,7 @@ import ./night { Night, NightNumber, night_count }
 import ./plan { Change }
 import ./playback { Speed }
 import ./rare
-import ./screen { go_to_minute, text_of, trace_of }
+import ./screen { go_to_minute, set_page_size, text_of, trace_of }
 import ./tally { Fate }
 import ./triggers { Trigger, prescale_choices }
 
@@ -91,6 +91,7 @@ test "a whole night with alarms, a rewind and changes on the fly ends the same a
   ]
   entries = model.run(Night(2), changes, 288_000)
   expect_shown(tab, entries)
+  set_page_size(tab, "#events", 50)
   expect tab.texts(css("td .fate"))
     == rare.of_night(Night(2)).map(event => "{entries[event.at].fate?.label else ""}")
 }

@@ -68,14 +68,17 @@ view Extremes() {
   </ul>
 }
 
+// A longer list has pages and doesn't scroll, since a browser may hide the scrollbar.
+const usual_page_size = 10
+
 view Changes() {
-  var query = Query { page_size: 100 }
+  var query = Query { page_size: usual_page_size }
   live columns = [data_table.column("change", "Change", sortable: false)]
     + Measure.all.map(it => data_table.column(it.name, it.label, numeric: true, has_data: false))
   live table =
     data_table.table(@rows, row => "{row.position}", @columns, @query, on.query: @query = value)
 
-  <data_table.Table table={@table} label="What each change was worth" style.max-height="28rem">
+  <data_table.Table table={@table} label="What each change was worth">
     view cell(row, field) {
       if Measure.from_name(field) is some(measure) {
         <Amount measure={measure} position={row.position}/>
@@ -84,7 +87,7 @@ view Changes() {
       }
     }
   </data_table.Table>
-  if @rows.size > @query.page_size { <data_table.Footer table={@table}/> }
+  if @rows.size > usual_page_size { <data_table.Footer table={@table}/> }
 }
 
 view Amount(measure: Measure, position: Int) {

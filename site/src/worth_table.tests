@@ -1,6 +1,6 @@
 import test_tabs { BrowserTab, becomes_true, css, open_tab, wait }
 import ./cases { minute_of }
-import ./screen { go_to_minute, open_with, text_of }
+import ./screen { go_to_minute, open_with, set_page_size, text_of }
 import ./triggers { Trigger, prescale_choices }
 
 with test_tabs
@@ -145,6 +145,7 @@ test "taking any change back moves each figure at 06:00 by the opposite of its w
 test "with sixty changes the desk answers before the figures are in, and names none until they are" {
   set_time_limit(2m)
   tab = finished(many_changes(60))
+  set_page_size(tab, "#worths", 100)
   wait(100ms)
   tab.click("Back to 22:00")
   expect text_of(tab, "#clock") == "22:00:00" and tab.count(css(".extremes b")) == 0
@@ -159,9 +160,39 @@ test "with sixty changes the desk answers before the figures are in, and names n
   expect not amounts(tab).has("…")
 }
 
-test "changes past the hundredth are on a second page" {
+test "more than ten worths are counted and paged, and taking one back leaves no empty page" {
+  tab = finished(many_changes(11))
+  expect settled(tab).size == 10 and tab.is_visible("1–10 of 11")
+  set_page_size(tab, "#worths", 25)
+  expect settled(tab).size == 11 and tab.is_visible("1–11 of 11")
+  last = settled(tab)[10]
+  set_page_size(tab, "#worths", 10)
+  tab.click(css("#worths [aria-label='Next page']"))
+  expect settled(tab) == [last] and text_of(tab, "#worths .link") == "Soft 1 in 3 at 22:41:43"
+  tab.click("Take back the Soft change at 22:41:43")
+  expect settled(tab).size == 10 and tab.count(css("#worths [aria-label='Next page']")) == 0
+}
+
+test "neither long table hides a row, behind a scrollbar or under a phone's clock" {
+  set_time_limit(2m)
+  tab = finished(many_changes(30))
+  tab.resize(each(320, 1280), 720)
+  for table in ["#events", "#worths"] {
+    tab.click(css("{table} [aria-label='Next page']"))
+    wait(1s)
+    first = tab.bounding_box(css("{table} tbody tr:first-child"))
+    expect first.y >= 0.0 and not first.overlaps(tab.bounding_box(css(".transport")))
+
+    set_page_size(tab, table, 50)
+    last = tab.bounding_box(css("{table} tbody tr:last-child"))
+    expect last.y + last.height <= tab.bounding_box(css("{table} [aria-label='Next page']")).y
+  }
+}
+
+test "at a hundred to a page, changes past the hundredth are on a second" {
   set_time_limit(2m)
   tab = finished(many_changes(101))
+  set_page_size(tab, "#worths", 100)
   expect tab.count(css("#worths .link")) == 100
   tab.click(css("#worths [aria-label='Next page']"))
   expect tab.texts(css("#worths .link")) == ["Soft 1 in 1 at 04:57:10"] and settled(tab).size == 1
