@@ -70,3 +70,12 @@ pub proof fn later_choices_do_not_matter(night: Night, a: Plan, b: Plan, until: 
 
   if until > 0 { later_choices_do_not_matter(night, a, b, until - 1) }
 }
+
+// Neither dead time nor a recorded Soft event is ever undone.
+pub proof fn totals_only_grow(night: Night, plan: Plan, from: Tick, until: Tick) {
+  require from <= until
+  claim from_dusk(night, plan, from).dead_ticks <= from_dusk(night, plan, until).dead_ticks
+  claim from_dusk(night, plan, from).calibration() <= from_dusk(night, plan, until).calibration()
+
+  if from < until { totals_only_grow(night, plan, from, until - 1) }
+}
