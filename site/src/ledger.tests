@@ -244,3 +244,20 @@ test "after a rewind, forecasts count the changes that are still ahead, and say 
     expect tab.is_visible("Forecasts count later changes") == is_ahead
   }
 }
+
+test "a change at 23:57 leaves the forecasts at 23:56 as they were" {
+  soft_only = "83.2 min off course | 4,296 off course | 82.0% off course"
+  tab = open_tab("/")
+  tab.click("Soft: keep 1 in 5")
+  go_to_minute(tab, minute_of("23:56"))
+  expect forecasts(tab) == soft_only
+  go_to_minute(tab, minute_of("23:57"))
+  tab.click("Photon: keep 1 in 20")
+  expect forecasts(tab) == forgetful_forecasts
+  go_to_minute(tab, minute_of("23:56"))
+  expect forecasts(tab) == soft_only
+  tab.reload()
+  expect forecasts(tab) == soft_only
+  tab.click("Take back the Photon change at 23:57:00")
+  expect forecasts(tab) == soft_only
+}
