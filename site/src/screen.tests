@@ -10,13 +10,17 @@ pub fn open_saved(night: Int, progress: Str) -> BrowserTab {
   tab
 }
 
-// Opens the first night at 22:00, with some changes already made.
-pub fn open_with(changes: [Change]) -> BrowserTab {
+// Opens a night that was left at a tick, with some changes already made.
+pub fn open_at(night: Int, changes: [Change], at: Int, is_revealed: Bool = false) -> BrowserTab {
   saved = changes.map(
     it => "\{\"at\":{it.at},\"trigger\":\"{it.trigger.name}\",\"prescale\":{it.prescale}\}"
   )
-  open_saved(1, `{"changes":[` + saved.join(",") + `]}`)
+  bookmark = "\{\"at\":{at},\"has_reached_dawn\":{is_revealed}\}"
+  open_saved(night, "\{\"changes\":[{saved.join(",")}],\"bookmark\":{bookmark}\}")
 }
+
+// Opens the first night at 22:00, with some changes already made.
+pub fn open_with(changes: [Change]) -> BrowserTab { open_at(1, changes, 0) }
 
 // The points of a lane's trace, where `which` is "mine" or "untouched".
 pub fn trace_of(tab: BrowserTab, lane: Str, which: Str) -> List<Text> {
