@@ -32,7 +32,8 @@ test "the guide explains the third goal, the forecasts, the mark and the debrief
   tab.click("How it works")
   for phrase in [
     "88.0% of the physics",
-    "at 06:00 if you change nothing more",
+    "at 06:00 if the prescales at the playhead were held until then",
+    "It leaves out any of your changes that are still ahead",
     "10 minutes before the mishap began",
     "don't add up",
   ] {

@@ -62,9 +62,10 @@ view Judging() {
   </p>
   <h3>"Forecasts"</h3>
   <p>
-    "A goal's forecast is exactly what it will show at 06:00 if you change nothing more, taking in "
-    "the fading beam, the mishaps to come and any of your changes that are still ahead. It's “on "
-    "course” if that would meet the goal and “off course” if not, so pause and try a few prescales."
+    "A goal's forecast is exactly what it would show at 06:00 if the prescales at the playhead were "
+    "held until then, taking in the fading beam and the mishaps to come. It leaves out any of your "
+    "changes that are still ahead, so it comes true from your last change on. It's “on course” if "
+    "it would meet the goal and “off course” if not, so pause and try a few prescales."
   </p>
   <h3>"Left on"</h3>
   <p>

@@ -17,6 +17,7 @@ header small { margin-left: -0.5rem; font-size: 0.625rem; font-style: italic; li
 /* A forecast can still change, so it's slanted and dashed where a verdict is in bold capitals. */
 .forecast { --tone: var(--wary); grid-column: 1 / -1; display: flex; align-items: baseline; gap: 0.25rem; margin: 1px 0 0; color: var(--dim); font-size: 0.6875rem; font-style: italic }
 .forecast.on-course { --tone: var(--good) }
+.forecast.pending { --tone: var(--dim) }
 .forecast b { color: var(--tone); font-size: 0.75rem }
 .course { margin-left: auto; padding: 0 0.375rem; border: 1px dashed; border-radius: 0.5rem; color: var(--tone) }
 

@@ -1,7 +1,7 @@
 // The running totals: what became of every event so far, and how the shift's goals stand and
 // where they're heading.
-import ./forecast
 import ./goals { Verdict, calibration_wanted, dead_minutes_allowed, physics_wanted }
+import ./outlook
 import ./physics
 import ./playback
 import ./shift
@@ -36,23 +36,18 @@ pub view Goals() {
   live soft = shift.detector.calibration()
   live kept = physics.kept(shift.detector)
 
-  // This doesn't read the playhead, so playback never works it out again.
-  live forecasts = forecast.of_replay(shift.replay)
-
-  live has_later_changes = shift.plan.changes.last() is some(last) and last.at > playback.now
-
   <section id="goals" class="panel">
     <header>
       <h2>"Goals by 06:00"</h2>
-      if @has_later_changes { <small>"Forecasts count later changes"</small> }
+      if not playback.is_over { <small>"Forecasts hold these prescales"</small> }
     </header>
     <Goal
       label="Limit dead time"
       tint="dead"
       share={F64(@dead) / 10.0 / F64(dead_minutes_allowed)}
       verdict={goals.dead_time(shift.detector, playback.is_over)}
-      at_dawn="{tenths(@forecasts.dead.figure)} min"
-      is_on_course={@forecasts.dead.is_on_course}
+      at_dawn={outlook.forecasts.map(it => "{tenths(it.dead.figure)} min")}
+      is_on_course={outlook.forecasts?.dead.is_on_course}
     >
       "{tenths(@dead)} / {dead_minutes_allowed} min"
     </Goal>
@@ -61,8 +56,8 @@ pub view Goals() {
       tint="soft"
       share={F64(@soft) / F64(calibration_wanted)}
       verdict={goals.calibration(shift.detector, playback.is_over)}
-      at_dawn={@forecasts.soft.figure.with_commas()}
-      is_on_course={@forecasts.soft.is_on_course}
+      at_dawn={outlook.forecasts?.soft.figure.with_commas()}
+      is_on_course={outlook.forecasts?.soft.is_on_course}
     >
       "{@soft.with_commas()} / {calibration_wanted.with_commas()}"
     </Goal>
@@ -71,8 +66,8 @@ pub view Goals() {
       tint="physics"
       share={F64(@kept) / F64(physics_wanted)}
       verdict={goals.physics_kept(shift.detector, playback.is_over)}
-      at_dawn="{tenths(@forecasts.physics.figure)}%"
-      is_on_course={@forecasts.physics.is_on_course}
+      at_dawn={outlook.forecasts.map(it => "{tenths(it.physics.figure)}%")}
+      is_on_course={outlook.forecasts?.physics.is_on_course}
     >
       "{tenths(@kept)}% / {tenths(physics_wanted)}%"
     </Goal>
@@ -96,8 +91,8 @@ view Goal(
   tint: Literal,
   share: F64,
   verdict: Verdict,
-  at_dawn: Str,
-  is_on_course: Bool,
+  at_dawn: Text?,
+  is_on_course: Bool?,
   children: view(),
 ) {
   <div class="goal tint-{tint}">
@@ -107,11 +102,13 @@ view Goal(
     <span class="figure">children()</span>
     <div class="bar"><span style.width="{(100.0 * min(share, 1.0)).round_to(1)}%"></span></div>
     if not playback.is_over {
-      <p class="forecast" class.on-course={is_on_course}>
-        "Forecast for 06:00: " <b>{at_dawn}</b> " "
-        <span class="course">
-          if is_on_course { "on course" } else { "off course" }
-        </span>
+      <p class="forecast" class.on-course={is_on_course == true} class.pending={at_dawn is none}>
+        "Forecast for 06:00: " <b>{at_dawn else "…"}</b> " "
+        if is_on_course is some(is_on) {
+          <span class="course">
+            if is_on { "on course" } else { "off course" }
+          </span>
+        }
       </p>
     }
   </div>

@@ -1,9 +1,9 @@
-import test_tabs { BrowserTab, css, open_tab, wait }
+import test_tabs { BrowserTab, becomes_true, css, open_tab, wait }
 import ./cases { minute_of }
 import ./model
 import ./night { Night }
 import ./plan { Change }
-import ./screen { go_to_minute, open_with, style_number, text_of }
+import ./screen { go_to_minute, open_at, open_with, style_number, text_of }
 
 with test_tabs
 
@@ -236,14 +236,70 @@ test "each night has its own forecasts" {
   expect forecasts(tab) == forgetful_forecasts
 }
 
-test "after a rewind, forecasts count the changes that are still ahead, and say so" {
-  tab = open_with(cases.careful)
-  for (time, is_ahead) in [("03:02", false), ("03:01", true), ("22:00", true)] {
+// The forecasts of `cases.careful`, from the time of each of its changes on.
+const careful_stages: List<(Text, Text)> = [
+  ("22:00", "64.5 min off course | 4,472 off course | 75.7% off course"),
+  ("23:00", "77.5 min off course | 4,370 off course | 81.5% off course"),
+  ("23:57", "15.1 min on course | 5,083 off course | 80.8% off course"),
+  ("01:23", "30.5 min off course | 8,140 off course | 87.9% off course"),
+  ("02:18", "16.6 min on course | 4,390 off course | 90.3% on course"),
+  ("03:02", careful_forecasts),
+]
+
+fn careful_forecasts_at(minute: Int) -> Text {
+  careful_stages.last_where(it => minute_of(it.0) <= minute)?.1 else panic("it's before 22:00")
+}
+
+test "after a jump, forecasts count only the changes up to and at the playhead, and say so" {
+  tab = open_at(1, cases.careful, 0, is_revealed: each(false, true))
+  for time in ["03:02", "03:01", "22:00", "23:57", "22:59", "23:00", "01:23", "05:59"] {
     go_to_minute(tab, minute_of(time))
-    expect forecasts(tab) == careful_forecasts
-    expect tab.is_visible("Forecasts count later changes") == is_ahead
+    expect forecasts(tab) == careful_forecasts_at(minute_of(time))
+    expect tab.is_visible("Forecasts hold these prescales")
   }
 }
+
+test "as playback passes each change the forecasts fill in, and are never stale, at any speed" {
+  set_time_limit(5m)
+  (speed, from, until, is_revealed) = each(
+    ("Real time", minute_of("23:00") * 600 - 20, "23:00", true),
+    ("1 min/s", minute_of("02:59") * 600, "03:03", false),
+    ("4 min/s", minute_of("23:50") * 600, "00:00", true),
+    ("15 min/s", 0, "03:10", false),
+  )
+  tab = open_at(1, cases.careful, from, is_revealed: is_revealed)
+  tab.set_frame_rate(4)
+  for control in ["Pause at alarms", speed, "Play"] { tab.click(control) }
+  expect forecasts(tab) == careful_forecasts_at(from / 600)
+  always(
+    () => [careful_forecasts_at(minute_now(tab)), "… | … | …"].has(forecasts(tab)),
+    () => {
+      while minute_now(tab) < minute_of(until) {
+        wait(250ms)
+        expect becomes_true(100ms, () => forecasts(tab) == careful_forecasts_at(minute_now(tab)))
+      }
+    },
+  )
+}
+
+test "with sixty changes, playback draws its frame before the forecasts are worked out" {
+  changes =
+    List.filled_by(60, i => Change { at: 600 + i * 600, trigger: :soft, prescale: 3 + i % 2 })
+  tab = open_with(changes)
+  for control in ["15 min/s", "Play"] { tab.click(control) }
+  expect becomes_true(1s, () => minute_now(tab) == 1)
+  expect forecasts(tab) == "… | … | …" and tab.count(css(".on-course")) == 0
+  expect becomes_true(20ms, () => tab.count(css(".course")) == 3)
+}
+
+test "a revealed save that was left at 23:57 opens with that moment's forecasts" {
+  tab = open_at(1, cases.careful, minute_of("23:57") * 600, is_revealed: true)
+  expect text_of(tab, "#clock") == "23:57:00" and tab.count(css("#changes li")) == 8
+  expect tab.is_visible(css("#debrief")) and tab.texts(css("#lane-rare li"))[0] == "36 recorded"
+  expect forecasts(tab) == "15.1 min on course | 5,083 off course | 80.8% off course"
+}
+
+fn minute_now(tab: BrowserTab) -> Int { minute_of(text_of(tab, "#clock")[..5]) }
 
 test "a change at 23:57 leaves the forecasts at 23:56 as they were" {
   soft_only = "83.2 min off course | 4,296 off course | 82.0% off course"

@@ -1,5 +1,5 @@
 // The trainee's choices: which prescales she changed, and when.
-import ./clock { Tick }
+import ./clock { Tick, night_ticks }
 import ./triggers { Prescale, Trigger }
 
 // A change holds from its own tick until its trigger's next change.
@@ -76,6 +76,32 @@ fn Plan.latest(self, trigger: Trigger, at: Tick) -> Change? {
   @changes.last_where(change => change.is_made_by(trigger, at))
 }
 
+// The plan with just the changes up to and at a moment, so that its prescales then hold until
+// 06:00.
+pub fn Plan.held_from(self, moment: Tick) -> Plan {
+  claim every trigger: Trigger {
+    every at: Tick {
+      result.prescale(trigger, at) == @prescale(trigger, min(at, moment))
+    }
+  }
+
+  Plan { changes: @changes[..@count_by(moment)] }
+}
+
+fn Plan.count_by(self, moment: Tick) -> Size {
+  claim result <= @changes.size
+  claim every i, change in @changes { (i < result) == (change.at <= moment) }
+
+  @changes.find_where(change => change.at > moment) else @changes.size
+}
+
+// The tick of the first change after a moment, or the end of the night if there's none.
+pub fn Plan.next_change(self, moment: Tick) -> Tick {
+  claim agree_before(self, @held_from(moment), result)
+
+  @changes.get(@count_by(moment))?.at else night_ticks
+}
+
 // Whether two plans have the same prescales in every tick before `until`.
 pub spec fn agree_before(a: Plan, b: Plan, until: Int) -> Bool {
   every trigger: Trigger {
@@ -134,8 +160,7 @@ fn Plan.insert(edit self, change: Change) {
   proved require is_gone(change, self)
   claim @changes.has(change) and others_stay(change, old self, self)
 
-  position = @changes.find_where(other => other.at > change.at) else @changes.size
-  @changes.insert(position, change)
+  @changes.insert(@count_by(change.at), change)
 }
 
 pub fn Plan.take_back(edit self, change: Change) {

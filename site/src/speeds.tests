@@ -212,17 +212,27 @@ fn expect_next_event(tab: BrowserTab, night: Night, now: Int) {
   }
 }
 
-// She has made her last change, so the forecasts have to be what the goals go on to show.
-fn expect_forecasts_come_true(tab: BrowserTab, night: Night, changes: [Change]) {
+// The plain model's three figures at 06:00, as the page writes them, and whether each goal is met.
+fn goals_at_dawn(night: Night, changes: [Change]) -> (List<Text>, List<Bool>) {
   [dead, soft, kept] = model.goals_at_dawn(night, changes) else panic("there aren't three goals")
-  figures: List<Text> = ["{dead.0 / 10}.{dead.0 % 10}", soft.0.with_commas(), percent(kept.0)]
-  are_met = [dead.1, soft.1, kept.1]
-  if playhead(tab) < 288_000 {
-    expect tab.texts(css(".forecast b")).map(first_word) == figures
-    expect tab.texts(css(".course")).map(it => it == "on course") == are_met
+  (["{dead.0 / 10}.{dead.0 % 10}", soft.0.with_commas(), percent(kept.0)], [dead.1, soft.1, kept.1])
+}
+
+// The forecasts count her changes so far, and the goals go on to show what all of them come to.
+fn Session.expect_forecasts_and_verdicts(self, tab: BrowserTab, night: Night) {
+  so_far = @changes.filter(it => it.at <= @now)
+  told = goals_at_dawn(night, so_far)
+  if @now < 288_000 {
+    if is_playing(tab) { tab.click("Pause") }
+
+    // Playback may only just have passed a change.
+    wait(1ms)
+    expect tab.texts(css(".forecast b")).map(first_word) == told.0
+    expect tab.texts(css(".course")).map(it => it == "on course") == told.1
     tab.click("Run to the end of the shift")
   }
 
+  (figures, are_met) = if so_far == @changes { told } else { goals_at_dawn(night, @changes) }
   expect tab.texts(css("#goals .figure")).map(first_word) == figures
   expect tab.texts(css(".verdict")).map(it => it == "met") == are_met
   expect tab.count(css(".forecast")) == 0
@@ -250,7 +260,7 @@ fn run_session(number: NightNumber, frame_rate: FrameRate, steps: [Step]) -> Ses
     session.expect_marks(tab)
   }
 
-  expect_forecasts_come_true(tab, night, session.changes)
+  session.expect_forecasts_and_verdicts(tab, night)
   session
 }
 
