@@ -2,7 +2,7 @@ import test_tabs { css, open_tab }
 import ./model
 import ./night { Night }
 import ./plan { Change }
-import ./screen { go_to_minute }
+import ./screen { go_to_minute, open_at }
 
 with test_tabs
 
@@ -44,4 +44,12 @@ test "the display shows the next event to fire a trigger, with its fate" {
     expect tab.count(css(".taken")) == next.waiting
     expect (tab.count(css(".noise")) > 0) == (minute is 150 | 151)
   }
+}
+
+test "the next event's fate doesn't count a change that lies between it and the playhead" {
+  (at, trigger) = Night(1).next_firing(600) else panic("nothing fires")
+  tab = open_at(1, [Change { at, trigger, prescale: 50 }], 600)
+  shown = tab.texts(css(".caption span"))
+  tab.click(css("#changes .ghost"))
+  expect at > 600 and tab.texts(css(".caption span")) == shown
 }

@@ -31,10 +31,16 @@ test "no later change alters a figure, on any night, before the reveal or after 
   now = draw_tick(edit rng, 600, night_ticks - 7_000)
   var earlier = List<Change>(), later = List<Change>()
   for trigger in Trigger.all {
-    earlier.push(draw_change(edit rng, trigger, draw_tick(edit rng, 0, now + 1)))
+    in_force = draw_change(edit rng, trigger, draw_tick(edit rng, 0, now + 1))
+    earlier.push(in_force)
 
-    // The very next tick is the nearest that a change can be without counting.
-    later.push(draw_change(edit rng, trigger, now + 1))
+    // This is as near as a change can be without counting, and as unlike what's in force.
+    later.push(Change {
+      at: now + 1,
+      trigger,
+      prescale: if in_force.prescale < 3 { 50 } else { 1 },
+    })
+
     if rng.below(2) == 0 {
       later.push(draw_change(edit rng, trigger, draw_tick(edit rng, now + 20, night_ticks)))
     }
