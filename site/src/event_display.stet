@@ -39,7 +39,9 @@ pub view EventDisplay() {
 view Event(at: Tick, trigger: Trigger) {
   live crossing = shift.night.crossing(at)
   live detector = shift.replay.at(at)
-  live fate = @detector.fate(@crossing, shift.plan.prescale(trigger, at))
+
+  // The event may be a few ticks ahead of the playhead, where no change counts yet.
+  live fate = @detector.fate(@crossing, shift.plan.prescale(trigger, min(at, playback.now)))
   live species = hindsight.mine.first_where(sighting => sighting.at == at)?.species
   live name = if @crossing is :false_alarm(_) {
     "Noise"
