@@ -22,6 +22,15 @@ pub fn open_at(night: Int, changes: [Change], at: Int, is_revealed: Bool = false
 // Opens the first night at 22:00, with some changes already made.
 pub fn open_with(changes: [Change]) -> BrowserTab { open_at(1, changes, 0) }
 
+// Opens a fresh first night on a touch screen.
+pub fn open_touch_screen(width: Int, height: Int) -> BrowserTab {
+  tab = open_blank_tab()
+  tab.add_touch_screen()
+  tab.resize(width, height)
+  tab.visit("/")
+  tab
+}
+
 // The points of a lane's trace, where `which` is "mine" or "untouched".
 pub fn trace_of(tab: BrowserTab, lane: Str, which: Str) -> List<Text> {
   points =
