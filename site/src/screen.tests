@@ -31,6 +31,10 @@ pub fn open_touch_screen(width: Int, height: Int) -> BrowserTab {
   tab
 }
 
+pub fn everything_saved(tab: BrowserTab) -> Map<Text, Text> {
+  Map.of(tab.stored_keys(:local), key => (key, tab.stored(:local, key) else ""))
+}
+
 // The points of a lane's trace, where `which` is "mine" or "untouched".
 pub fn trace_of(tab: BrowserTab, lane: Str, which: Str) -> List<Text> {
   points =

@@ -1,6 +1,7 @@
 // What a finger does to the desk. These all run in Chromium.
+import random { Rng }
 import test_tabs { BrowserTab, css, wait }
-import ./screen { open_touch_screen, text_of }
+import ./screen { click_at, everything_saved, go_to_minute, open_touch_screen, text_of }
 
 with test_tabs
 
@@ -69,4 +70,71 @@ test "a double tap on Erase and start over leaves the fresh night at 22:00" {
   tap_at(tab, button.x + button.width / 2.0, button.y + button.height / 2.0)
   expect text_of(tab, "#clock") == "22:00:00" and tab.count(css("#changes li")) == 0
   expect tab.texts(css(".forecast b")) == ["110.5 min", "10,057", "74.9%"]
+}
+
+// All that a stray touch could alter.
+fn desk(tab: BrowserTab) -> (List<Text>, Text, Map<Text, Text>) {
+  shown = tab.texts(css("#clock, #play, #changes, dialog, [aria-pressed=true], :checked"))
+  (shown, tab.value(slider), everything_saved(tab))
+}
+
+fn draw_between(edit rng: Rng, low: F64, high: F64) -> F64 { low + (high - low) * rng.float() }
+
+test "a swipe that scrolls does nothing else, whatever it begins on and however it slants" {
+  set_time_limit(5m)
+  (width, height, is_revealed) = each((390, 844, false), (1280, 500, true))
+  tab = open_touch_screen(width, height)
+  tab.tap("Soft: keep 1 in 5")
+  if is_revealed { tab.tap("Run to the end of the shift") }
+  go_to_minute(tab, 30)
+  wait(1s)
+  before = desk(tab)
+  tab.focus(slider)
+  tab.scroll_by(slider, 0.0, 100.0)
+
+  // She goes to and fro among the fields at the top, and then on down the page.
+  var rng = random.new(width)
+  for round in 0..70 {
+    kind = if round < 30 { "input, select" } else { "input, select, button, .plot, .panel" }
+    in_view = tab.bounding_boxes(css(kind))
+      .filter(box => 0.0 <= box.y and box.y + box.height <= F64(height))
+    (box, page) = (in_view[rng.below(in_view.size)], tab.bounding_box(css("main")))
+    x = draw_between(edit rng, box.x, box.x + box.width) - page.x
+    y = draw_between(edit rng, box.y, box.y + box.height) - page.y
+    is_back = round < 30 and page.y < 0.0
+    reach = draw_between(edit rng, 40.0, 120.0) * (if is_back { 1.0 } else { -1.0 })
+    swipe(tab, css("main"), x, y, reach * draw_between(edit rng, -0.9, 0.9), reach)
+    expect desk(tab) == before
+  }
+
+  expect page_top(tab) < -1000.0
+}
+
+test "a second tap or click on any dialog's button does nothing, whatever is behind it" {
+  set_time_limit(5m)
+  (width, height) = each((390, 844), (844, 390), (1280, 720))
+  tab = open_touch_screen(width, height)
+  var rng = random.new(width)
+  for (opener, closer) in [
+    ("Start over", "Erase and start over"),
+    ("Start over", "Cancel"),
+    ("How it works", "Back to the desk"),
+  ] {
+    for round in 0..4 {
+      go_to_minute(tab, 30)
+      tab.click(opener)
+      wait(1s)
+      tab.hover(closer)
+      button = tab.bounding_box(closer)
+      if round % 2 == 0 { tab.tap(closer) } else { tab.click(closer) }
+      (before, page) = (desk(tab), tab.bounding_box(css("main")))
+
+      wait(Duration.from_ms(rng.below(450)))
+      x = button.x + button.width / 2.0 + draw_between(edit rng, -40.0, 40.0)
+      y = button.y + button.height / 2.0 + draw_between(edit rng, -15.0, 15.0)
+      if round % 2 == 0 { tap_at(tab, x, y) } else { click_at(tab, "main", x - page.x, y - page.y) }
+      expect desk(tab) == before
+      wait(1s)
+    }
+  }
 }
