@@ -13,9 +13,6 @@
 .hours { display: flex; justify-content: space-between; font: 0.6875rem var(--mono); color: var(--dim) }
 .hours span { display: flex; justify-content: center; width: 0; white-space: nowrap }
 
-/* The slider overhangs by half a thumb at each end, so that its thumb sits on the playhead. */
-.axis input { width: calc(100% + 16px); max-width: none; height: 1.25rem; min-height: 0; margin: 0 -8px }
-
 .heading { display: grid; grid-template-columns: auto auto 1fr; align-content: center; align-items: baseline; gap: 0.125rem 0.375rem }
 .heading h3 { margin: 0; font-size: 0.875rem; color: var(--tint) }
 .heading .figure { grid-column: 3; text-align: right }

@@ -1,11 +1,12 @@
 // The stack of gauges, which share one time axis.
-import ./clock { Minute, hour_and_minute, night_minutes, night_ticks, ticks_per_minute }
+import ./clock { hour_and_minute, night_minutes, night_ticks, ticks_per_minute }
 import ./detector { buffer_size }
 import ./gauges { Gauge, Readings }
 import ./playback
 import ./prescales { ChangeFlags, LeftOnMark, PrescalePicker }
 import ./rare_marks { RareKey, RareMarks }
 import ./shift
+import ./slider { Slider }
 import ./trace { Trace, across }
 import ./triggers { Trigger }
 
@@ -39,15 +40,7 @@ view Hours() {
     <div class="hours" aria-hidden="true">
       for at in 0..=night_ticks by 60 * ticks_per_minute { <span>{hour_and_minute(at)}</span> }
     </div>
-    <input
-      type="range"
-      aria-label="Time of night"
-      aria-valuetext={hour_and_minute(playback.now)}
-      min="0"
-      max={night_minutes}
-      value={playback.minute}
-      on.input={pause_at_minute(value)}
-    />
+    <Slider/>
   </div>
 }
 
@@ -78,11 +71,9 @@ view Playhead() {
   <span class="playhead" style.left="{across(playback.now)}%"></span>
 }
 
-fn pause_at_minute(minute: Minute) { playback.pause_at(minute * ticks_per_minute) }
-
 fn pause_at_pointer(event: PointerEvent) {
   // A plot also hears clicks on its labels, which may lie off the end of the time axis.
   if not (0.0 <= event.x <= event.width) { return }
   minute = (event.x / event.width * F64(night_minutes)).round()
-  pause_at_minute(minute.to_int_clamped(0, night_minutes))
+  playback.pause_at(minute.to_int_clamped(0, night_minutes) * ticks_per_minute)
 }

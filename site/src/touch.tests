@@ -43,13 +43,17 @@ test "a swipe up from the slider only scrolls" {
 test "a tap on the slider's middle, or a sideways drag to it, goes to 02:00" {
   set_time_limit(2m)
   tab = open_phone()
-  tab.finger_down(slider, along(tab, 240), 10.0)
-  tab.finger_up()
-  expect text_of(tab, "#clock") == "02:00:00"
-  for from in [0, 100, 480] {
+  for y in [2.0, 18.0, 34.0] {
+    tab.finger_down(slider, along(tab, 240), y)
+    tab.finger_up()
+    expect text_of(tab, "#clock") == "02:00:00"
     tab.tap("Back to 22:00")
+  }
+
+  for from in [0, 100, 480] {
     swipe(tab, slider, along(tab, from), 10.0, along(tab, 240) - along(tab, from), 3.0)
     expect text_of(tab, "#clock") == "02:00:00" and tab.count(css(".mark")) == 0
+    tab.tap("Back to 22:00")
   }
 }
 
@@ -95,19 +99,22 @@ test "a swipe that scrolls does nothing else, whatever it begins on and however 
   // She goes to and fro among the fields at the top, and then on down the page.
   var rng = random.new(width)
   for round in 0..70 {
-    kind = if round < 30 { "input, select" } else { "input, select, button, .plot, .panel" }
-    in_view = tab.bounding_boxes(css(kind))
-      .filter(box => 0.0 <= box.y and box.y + box.height <= F64(height))
+    (kind, top) = if round < 30 { ("input, select", 0.0) } else { ("button, .plot, .panel", 120.0) }
+    in_view =
+      tab.bounding_boxes(css(kind)).filter(box => top <= box.y and box.y + 20.0 <= F64(height))
     (box, page) = (in_view[rng.below(in_view.size)], tab.bounding_box(css("main")))
-    x = draw_between(edit rng, box.x, box.x + box.width) - page.x
-    y = draw_between(edit rng, box.y, box.y + box.height) - page.y
-    is_back = round < 30 and page.y < 0.0
-    reach = draw_between(edit rng, 40.0, 120.0) * (if is_back { 1.0 } else { -1.0 })
-    swipe(tab, css("main"), x, y, reach * draw_between(edit rng, -0.9, 0.9), reach)
+    x = draw_between(edit rng, box.x, box.x + box.width)
+    y = draw_between(edit rng, box.y, min(box.y + box.height, F64(height) - 1.0))
+
+    // The finger has to stay on the screen.
+    reach = draw_between(edit rng, 40.0, 120.0)
+    is_back = y < reach or (round < 30 and page.y < 0.0)
+    dx = (reach * draw_between(edit rng, -0.9, 0.9)).clamp(1.0 - x, F64(width) - 1.0 - x)
+    swipe(tab, css("main"), x - page.x, y - page.y, dx, if is_back { reach } else { -reach })
     expect desk(tab) == before
   }
 
-  expect page_top(tab) < -1000.0
+  expect page_top(tab) < -F64(height)
 }
 
 test "a second tap or click on any dialog's button does nothing, whatever is behind it" {
@@ -137,4 +144,19 @@ test "a second tap or click on any dialog's button does nothing, whatever is beh
       wait(1s)
     }
   }
+}
+
+test "after a swipe, the mouse and the keys still move the slider" {
+  set_time_limit(2m)
+  tab = open_phone()
+  swipe(tab, slider, along(tab, 480), 10.0, 0.0, -100.0)
+  tab.press_in(slider, "right")
+  expect text_of(tab, "#clock") == "22:01:00"
+  swipe(tab, slider, along(tab, 480), 10.0, 0.0, 100.0)
+  tab.point_at(slider, along(tab, 240), 10.0)
+  tab.pointer_down()
+  expect text_of(tab, "#clock") == "02:00:00"
+  tab.point_at(slider, along(tab, 120), 10.0)
+  tab.pointer_up()
+  expect text_of(tab, "#clock") == "00:00:00"
 }
