@@ -21,6 +21,7 @@ import ./notice { Notice }
 import ./playback
 import ./saving
 import ./shift
+import ./tap_shield { TapShield }
 import ./transport { Transport }
 
 // Starting over can't be undone.
@@ -55,8 +56,10 @@ view Page() {
     </div>
     if playback.has_reached_dawn { <Debrief/> }
     <div class="logs"><Calls/><Changes/></div>
-    if @shows_guide { <Guide on.close={@shows_guide = false}/> }
-    <dialog.ConfirmDialog/>
+    <TapShield>
+      if @shows_guide { <Guide on.close={@shows_guide = false}/> }
+      <dialog.ConfirmDialog/>
+    </TapShield>
     <tooltips.Tooltips/>
   </main>
 }
