@@ -2,7 +2,7 @@
 // the other's save until it has made its own. To stage that, each window here has a browser to
 // itself, and the test carries the saves across.
 import test_tabs { BrowserTab, css, open_tab, wait }
-import ./screen { everything_saved, go_to_minute }
+import ./screen { everything_saved, go_to_minute, text_of }
 
 with test_tabs
 
@@ -57,4 +57,93 @@ test "a window that saves its place as it plays doesn't undo Soft 3 in another" 
   expect changes(windows.hers) == "Soft keeps 1 in 3"
   reload_on(windows.hers, 1)
   expect changes(windows.hers) == "Soft keeps 1 in 3"
+}
+
+// What she does to the first night, and the changes that it should leave.
+table Work   | leaves: Str {
+  change     | "Soft keeps 1 in 3"
+  take_back  | ""
+  reveal     | "Soft keeps 1 in 10"
+  start_over | ""
+}
+
+fn Work.do_in(self, tab: BrowserTab) {
+  match self {
+    :change => tab.click("Soft: keep 1 in 3")
+    :take_back => tab.click("Take back the Soft change at 22:00:00")
+    :reveal => tab.click("Run to the end of the shift")
+    :start_over => {
+      tab.click("Start over")
+      tab.press_in("Erase and start over", "enter")
+    }
+  }
+}
+
+type Watching = play | play_to_dawn | move | run_to_dawn | choose_night
+
+fn Watching.do_in(self, tab: BrowserTab) {
+  match self {
+    :play | :play_to_dawn => {
+      if self == :play_to_dawn { go_to_minute(tab, 479) }
+      tab.set_frame_rate(4)
+      tab.click("Play")
+      wait(1100ms)
+    }
+    :move => tab.click("Rewind 10 minutes")
+    :run_to_dawn => tab.click("Run to the end of the shift")
+    :choose_night => tab.type("Night", "Night 3")
+  }
+}
+
+test "whatever she does, nothing but work on that night in another window undoes it" {
+  set_time_limit(2m)
+  (work, watching, other_night) = (each(Work.all), each(Watching.all), each(1, 2))
+  var windows = open_windows(other_night)
+  if work == :start_over { Work.reveal.do_in(windows.hers) }
+  windows.exchange()
+
+  work.do_in(windows.hers)
+  watching.do_in(windows.other)
+  windows.exchange()
+  sees_dawn = other_night == 1 and watching is :play_to_dawn | :run_to_dawn
+  is_revealed = work == :reveal or (sees_dawn and work != :start_over)
+  for _ in 0..2 {
+    expect changes(windows.hers) == work.leaves
+    expect windows.hers.is_visible(css("#debrief")) == is_revealed
+    wait(1s)
+    windows.exchange()
+    reload_on(windows.hers, 1)
+  }
+}
+
+test "work on two nights at the same instant is all kept" {
+  set_time_limit(2m)
+  work = each(Work.all)
+  var windows = open_windows(2)
+  work.do_in(windows.hers)
+  windows.other.click("Jet: keep 1 in 5")
+  Work.reveal.do_in(windows.other)
+  windows.exchange()
+  reload_on(windows.hers, 1)
+  expect changes(windows.hers) == work.leaves
+  expect windows.hers.is_visible(css("#debrief")) == (work == :reveal)
+  reload_on(windows.hers, 2)
+  expect changes(windows.hers) == "Jet keeps 1 in 5" and windows.hers.is_visible(css("#debrief"))
+}
+
+test "a window that has been playing since before a Start over neither moves nor reveals the night" {
+  (hers, other) = (open_tab("/"), open_tab("/"))
+  other.set_frame_rate(4)
+  go_to_minute(other, 470)
+  other.click("Play")
+  Work.start_over.do_in(hers)
+  wait(1100ms)
+  hers.reload()
+  expect other.is_visible("Pause") and text_of(hers, "#clock") == "22:00:00"
+  wait(2s)
+  expect text_of(other, "#clock") == "22:00:00" and not hers.is_visible(css("#debrief"))
+
+  // Playback that she begins afterward is the fresh night's own.
+  Watching.play_to_dawn.do_in(other)
+  expect hers.is_visible(css("#debrief"))
 }
