@@ -1,6 +1,6 @@
 import test_tabs { css, open_tab, wait }
 import ./cases { change_at, minute_of }
-import ./screen { click_at, go_to_minute, open_with, text_of }
+import ./screen { click_at, everything_saved, go_to_minute, open_with, text_of }
 import ./triggers { Trigger }
 
 with test_tabs
@@ -98,12 +98,12 @@ test "a click on a heading, a figure or any other label changes nothing" {
   tab = open_tab("/")
   tab.resize(each(390, 1280), 2400)
   go_to_minute(tab, 30)
-  (before, page) = (tab.stored(:local, "shifts"), tab.bounding_box(css("main")))
+  (before, page) = (everything_saved(tab), tab.bounding_box(css("main")))
   labels = "h1, h2, h3, dt, dd, .figure, .legend, .hours, .scale, .sealed, .caption, #clock"
   for label in tab.bounding_boxes(css(labels)) {
     (x, y) = (label.x + label.width / 2.0, label.y + label.height / 2.0)
     click_at(tab, "main", x - page.x, y - page.y)
-    expect text_of(tab, "#clock") == "22:30:00" and tab.stored(:local, "shifts") == before
+    expect text_of(tab, "#clock") == "22:30:00" and everything_saved(tab) == before
   }
 }
 

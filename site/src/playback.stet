@@ -18,18 +18,22 @@ pub table Speed | label: Str  | rate: Int {
 // A hidden tab gets no frames, and the night shouldn't run on unwatched.
 const longest_frame_ms = 250.0
 
-pub var now: Tick = saving.progress(saving.last_night()).bookmark.at
+pub var now: Tick = saving.of_night(saving.last_night()).left_at()
 pub var is_playing = false
 pub var speed = Speed.usual
 pub var stops_at_alarms = true
 
+// If another window starts the night over, playback goes on here but no longer saves anything.
+var begun_in_attempt = 0
+
 pub live minute: Minute = @now / ticks_per_minute
 pub live is_over = @now == night_ticks
-pub live has_reached_dawn = saving.progress(shift.night.number).bookmark.has_reached_dawn
+pub live has_reached_dawn = saving.of_night(shift.night.number).has_reached_dawn()
 
 pub fn toggle() {
   if @is_playing or @is_over { return pause() }
   @is_playing = true
+  @begun_in_attempt = saving.of_night(shift.night.number).work.attempt
 
   // A chosen event would cover the alarms that playback stops for.
   hindsight.close()
@@ -40,10 +44,14 @@ pub fn set_speed(chosen: Speed) { @speed = chosen }
 pub fn set_stops_at_alarms(stops: Bool) { @stops_at_alarms = stops }
 
 pub fn pause_at(moment: Tick) {
+  stop_at(moment)
+  saving.move_to(shift.night.number, @now)
+}
+
+fn stop_at(moment: Tick) {
   @now = moment
   @is_playing = false
   if @is_over { hindsight.close() }
-  save_place()
 }
 
 pub fn pause() {
@@ -53,11 +61,11 @@ pub fn pause() {
 // Goes to where the night was left.
 pub fn resume() {
   hindsight.close()
-  @now = saving.progress(shift.night.number).bookmark.at
+  @now = saving.of_night(shift.night.number).left_at()
   @is_playing = false
 }
 
-fn save_place() { saving.move_to(shift.night.number, @now) }
+fn save_played_place() { saving.play_to(shift.night.number, @now, @begun_in_attempt) }
 
 pub fn skip(minutes: Int) {
   require -night_minutes <= minutes <= night_minutes
@@ -78,7 +86,8 @@ fn advance(ticks: Int) {
 
 // When playback stops by itself, the banner says why, and on a phone that may be out of sight.
 fn interrupt(moment: Tick) {
-  pause_at(moment)
+  stop_at(moment)
+  save_played_place()
   Window.scroll_into_view("notice")
 }
 
@@ -90,7 +99,7 @@ task keep_place {
     await sleep(1s)
 
     // A hidden tab's playhead stands still, and she may be at work in another.
-    if @now != before { save_place() }
+    if @now != before { save_played_place() }
   }
 }
 

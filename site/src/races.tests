@@ -107,13 +107,12 @@ test "whatever she does, nothing but work on that night in another window undoes
   windows.exchange()
   sees_dawn = other_night == 1 and watching is :play_to_dawn | :run_to_dawn
   is_revealed = work == :reveal or (sees_dawn and work != :start_over)
-  for _ in 0..2 {
-    expect changes(windows.hers) == work.leaves
-    expect windows.hers.is_visible(css("#debrief")) == is_revealed
-    wait(1s)
-    windows.exchange()
-    reload_on(windows.hers, 1)
-  }
+  shown = (changes(windows.hers), windows.hers.is_visible(css("#debrief")))
+  expect shown == ("{work.leaves}", is_revealed)
+  wait(1s)
+  windows.exchange()
+  reload_on(windows.hers, 1)
+  expect (changes(windows.hers), windows.hers.is_visible(css("#debrief"))) == shown
 }
 
 test "work on two nights at the same instant is all kept" {

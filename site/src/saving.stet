@@ -1,80 +1,126 @@
-// What the browser keeps between visits. A night is always the same, so her changes are enough to
-// bring back everything that came of them.
+// What the browser keeps between visits.
 import json { Json }
 import storage
-import ./clock { Tick, night_ticks }
+import ./clock { Tick }
 import ./night { NightNumber }
-import ./plan { Change, Plan, are_in_order, clash }
+import ./plan { Change }
+import ./progress { Dawn, Place, Progress, Update, Work }
 
-pub data Bookmark { at: Tick = 0, has_reached_dawn: Bool = false }
-pub data Progress { changes: List<Change> = [], bookmark: Bookmark = Bookmark {} }
-data Saved { last_night: NightNumber = 1, nights: Map<Int, Progress> = Map() }
+// The page once kept everything under one key. That's never written now, and stands in for each
+// part that has no key of its own yet.
+data Bookmark { at: Tick = 0, has_reached_dawn: Bool = false }
+data OldProgress { changes: List<Change> = [], bookmark: Bookmark = Bookmark {} }
+data Saved { last_night: NightNumber = 1, nights: Map<Int, OldProgress> = Map() }
 Saved is Json
 
 pub var saves_by_other_tabs = 0
 
-live slot = storage.slot("shifts", Saved {}, on.outside_change: @saves_by_other_tabs +%= 1)
+fn hear_other_tab() { @saves_by_other_tabs +%= 1 }
 
-pub fn last_night() -> NightNumber { @slot.value.last_night }
+live old_save = storage.slot("shifts", Saved {}, on.outside_change: hear_other_tab())
+live last_opened = storage.slot<NightNumber>("last-night", @old_save.value.last_night)
 
-pub fn progress(night: NightNumber) -> Progress { @slot.value.nights.get(night) else Progress {} }
+helper night_slots(number: NightNumber) {
+  live was = @old_save.value.nights.get(number) else OldProgress {}
 
-// A tab may be out of date. So each of these takes just what she did, and applies it to the newest
-// save. None takes a tab's whole list of changes, or its idea of whether the night is revealed.
+  live work = storage.slot(
+    "night-{number}/work",
+    Work { changes: @was.changes },
+    on.outside_change: hear_other_tab(),
+  )
 
-pub fn open(night: NightNumber) { @slot.change(saved => saved.last_night = night) }
+  live dawn = storage.slot(
+    "night-{number}/dawn",
+    Dawn { attempt: if @was.bookmark.has_reached_dawn { 0 } else { none } },
+    on.outside_change: hear_other_tab(),
+  )
 
-pub fn set(night: NightNumber, change: Change) {
-  @slot.change(saved => saved.nights.get_or_insert(night, Progress {}).set(change))
-}
+  live place = storage.slot("night-{number}/place", Place { at: @was.bookmark.at })
+  pub live progress = Progress { work: @work.value, dawn: @dawn.value, place: @place.value }
 
-pub fn take_back(night: NightNumber, change: Change) {
-  @slot.change(saved => saved.nights.get_or_insert(night, Progress {}).take_back(change))
-}
+  pub fn save(update: Update) {
+    // A tab that was frozen hasn't heard what others saved meanwhile.
+    @old_save.read_again()
+    @work.read_again()
+    @dawn.read_again()
+    @place.read_again()
+    var next = copy @progress
+    next.apply(update)
 
-pub fn move_to(night: NightNumber, moment: Tick) {
-  @slot.change(saved => {
-    saved.last_night = night
-    saved.nights.get_or_insert(night, Progress {}).bookmark.move_to(moment)
-  })
-}
-
-pub fn erase(night: NightNumber) {
-  @slot.change(saved => {
-    saved.last_night = night
-    saved.nights[night] = Progress {}
-  })
-}
-
-// Whether every change in a list that a plan saved is still there, but for one trigger and tick.
-spec fn keeps_others(change: Change, was: [Change], now: [Change]) -> Bool {
-  if are_in_order(was) {
-    are_in_order(now) and every other in was { clash(other, change) or now.has(other) }
+    // A key is written only if this update alters it, or there was no room for the last that did.
+    if next.work != @work.value or @work.has_failed { @work.change(it => it = copy next.work) }
+    if next.dawn != @dawn.value or @dawn.has_failed { @dawn.change(it => it = next.dawn) }
+    if next.place != @place.value or @place.has_failed { @place.set(next.place) }
   }
 }
 
-fn Progress.set(edit self, change: Change) {
-  claim keeps_others(change, old @changes, @changes) and @bookmark == old @bookmark
+// A slot's key is fixed, and slots can't be put in a list.
+live night_1 = night_slots(1)
+live night_2 = night_slots(2)
+live night_3 = night_slots(3)
+live night_4 = night_slots(4)
+live night_5 = night_slots(5)
+live night_6 = night_slots(6)
+live night_7 = night_slots(7)
+live night_8 = night_slots(8)
+live night_9 = night_slots(9)
+live night_10 = night_slots(10)
+live night_11 = night_slots(11)
+live night_12 = night_slots(12)
 
-  var plan = Plan.restored(@changes)
-  plan.set(change)
-  @changes = plan.changes
+live nights = [
+  @night_1.progress,
+  @night_2.progress,
+  @night_3.progress,
+  @night_4.progress,
+  @night_5.progress,
+  @night_6.progress,
+  @night_7.progress,
+  @night_8.progress,
+  @night_9.progress,
+  @night_10.progress,
+  @night_11.progress,
+  @night_12.progress,
+]
+
+fn save(night: NightNumber, update: Update) {
+  match night {
+    1 => @night_1.save(update)
+    2 => @night_2.save(update)
+    3 => @night_3.save(update)
+    4 => @night_4.save(update)
+    5 => @night_5.save(update)
+    6 => @night_6.save(update)
+    7 => @night_7.save(update)
+    8 => @night_8.save(update)
+    9 => @night_9.save(update)
+    10 => @night_10.save(update)
+    11 => @night_11.save(update)
+    12 => @night_12.save(update)
+  }
 }
 
-fn Progress.take_back(edit self, change: Change) {
-  claim keeps_others(change, old @changes, @changes) and @bookmark == old @bookmark
+pub fn last_night() -> NightNumber { @last_opened.value }
 
-  var plan = Plan.restored(@changes)
-  plan.take_back(change)
-  @changes = plan.changes
+pub fn of_night(night: NightNumber) -> Progress { @nights[night - 1] }
+
+pub fn open(night: NightNumber) { @last_opened.set(night) }
+
+pub fn set(night: NightNumber, change: Change) { save(night, :set(change)) }
+
+pub fn take_back(night: NightNumber, change: Change) { save(night, :take_back(change)) }
+
+pub fn move_to(night: NightNumber, moment: Tick) {
+  open(night)
+  save(night, :move(moment))
 }
 
-fn Bookmark.move_to(edit self, moment: Tick) {
-  claim @at == moment
+pub fn play_to(night: NightNumber, moment: Tick, begun_in_attempt: Int) {
+  open(night)
+  save(night, :play(moment, begun_in_attempt))
+}
 
-  // Only dawn reveals a night, and what has been revealed can't be unseen by a rewind.
-  claim @has_reached_dawn == (moment == night_ticks or old @has_reached_dawn)
-
-  @at = moment
-  if moment == night_ticks { @has_reached_dawn = true }
+pub fn erase(night: NightNumber) {
+  open(night)
+  save(night, :start_over)
 }

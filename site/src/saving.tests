@@ -1,5 +1,7 @@
 import test_tabs { css, open_tab, wait }
-import ./screen { go_to_minute, open_saved, text_of, trace_of }
+import ./cases
+import ./night { night_count }
+import ./screen { go_to_minute, open_at, open_saved, text_of, trace_of }
 
 with test_tabs
 
@@ -138,4 +140,62 @@ test "saved changes that are out of order, repeated or at either end of the nigh
   expect tab.texts(css("#changes span"))
     == ["Jet keeps 1 in 2", "Jet keeps 1 in 7", "Muon keeps 1 in 50"]
   expect tab.count(css(".mark")) == 40
+}
+
+test "every night is saved to keys of its own" {
+  set_time_limit(2m)
+  tab = open_tab("/")
+  for night in 1..=night_count {
+    tab.type("Night", "Night {night}")
+    go_to_minute(tab, night)
+    expect text_of(tab, "#clock") == "22:{night.zero_pad(2)}:00"
+    expect tab.stored(:local, "night-{night}/place") == "\{\"attempt\":0,\"at\":{night * 600}\}"
+    tab.click("Jet: keep 1 in 3")
+  }
+
+  for night in 1..=night_count {
+    tab.type("Night", "Night {night}")
+    expect tab.texts(css("#changes .link")) == ["22:{night.zero_pad(2)}:00"]
+  }
+}
+
+test "a save from under one key takes new work, and nothing that she has erased comes back from it" {
+  tab = open_at(2, cases.forgetful, 600, is_revealed: true)
+  old_text = tab.stored(:local, "shifts")
+  tab.click("Take back the Soft change at 22:00:00")
+  tab.reload()
+  expect text_of(tab, "#clock") == "22:01:00" and tab.count(css(".mark, .flag")) == 41
+  tab.click("Start over")
+  tab.click("Erase and start over")
+  tab.reload()
+  expect text_of(tab, "#clock") == "22:00:00" and tab.count(css(".mark, .flag")) == 0
+  expect tab.value("Night") == "2" and tab.stored(:local, "shifts") == old_text
+}
+
+test "what there was no room for is saved by her next move, once there is" {
+  tab = open_tab("/")
+  tab.set_storage_full(true)
+  tab.click("Jet: keep 1 in 3")
+  tab.click("Run to the end of the shift")
+  tab.set_storage_full(false)
+  tab.click("Rewind 10 minutes")
+  tab.reload()
+  expect text_of(tab, "#clock") == "05:50:00" and tab.count(css(".mark, .flag")) == 41
+}
+
+test "damage to one night's changes loses only those, and Start over still hides its rare events" {
+  tab = open_tab("/")
+  tab.click("Jet: keep 1 in 3")
+  tab.type("Night", "Night 2")
+  for control in ["Start over", "Erase and start over", "Run to the end of the shift"] {
+    tab.click(control)
+  }
+
+  tab.store(:local, "night-2/work", "nonsense")
+  tab.reload()
+  for control in ["Start over", "Erase and start over"] { tab.click(control) }
+  expect text_of(tab, "#clock") == "22:00:00" and tab.count(css(".mark")) == 0
+  expect tab.stored(:local, "night-2/work.unread") == "nonsense"
+  tab.type("Night", "Night 1")
+  expect tab.texts(css(".flag")) == ["1:3"]
 }

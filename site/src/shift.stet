@@ -18,7 +18,7 @@ pub live detector = @replay.at(playback.now)
 pub live untouched = Replay(@night, Plan())
 
 fn saved_replay(number: NightNumber) -> Replay {
-  Replay(Night(number), Plan.restored(saving.progress(number).changes))
+  Replay(Night(number), Plan.restored(saving.of_night(number).work.changes))
 }
 
 // Changes a prescale from the playhead on.
@@ -48,9 +48,9 @@ pub fn start_over() {
 
 // Takes on what another tab has changed in this night.
 task catch_up {
-  restart on saving.saves_by_other_tabs
+  restart on saving.saves_by_other_tabs, playback.is_over
 
-  if saving.progress(@night.number).changes != @plan.changes {
+  if saving.of_night(@night.number).work.changes != @plan.changes {
     @replay = saved_replay(@night.number)
   }
 

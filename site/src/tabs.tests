@@ -131,7 +131,16 @@ test "whatever she does first in a tab that slept, it keeps the change and the r
   (soft, jet) = (`{"at":0,"trigger":"soft","prescale":5}`, `{"at":0,"trigger":"jet","prescale":3}`)
   tab = open_saved(1, `{"bookmark":{"at":600},"changes":[` + soft + `]}`)
   missed = `{"bookmark":{"at":36000,"has_reached_dawn":true},"changes":[` + "{soft},{jet}" + `]}`
-  tab.store(:local, "shifts", `{"nights":[[1,` + missed + `]]}`, is_heard: false)
+
+  // The other tab may still be running the page that kept everything under one key.
+  if each(true, false) {
+    tab.store(:local, "shifts", `{"nights":[[1,` + missed + `]]}`, is_heard: false)
+  } else {
+    tab.store(:local, "night-1/work", `{"changes":[` + "{soft},{jet}" + `]}`, is_heard: false)
+    tab.store(:local, "night-1/dawn", `{"attempt":0}`, is_heard: false)
+    tab.store(:local, "night-1/place", `{"at":36000}`, is_heard: false)
+  }
+
   tab.click(control)
   tab.reload()
   expect tab.texts(css(".flag")).join(" ") == flags
