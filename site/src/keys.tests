@@ -1,5 +1,6 @@
 import test_tabs { BrowserTab, css, open_tab }
-import ./screen { text_of }
+import ./cases
+import ./screen { open_at, text_of }
 
 with test_tabs
 
@@ -31,4 +32,31 @@ test "the arrow keys step through the nights" {
   tab.focus("Night")
   for _ in 0..2 { tab.press("down") }
   expect tab.value("Night") == "3" and tab.is_focused("Night")
+}
+
+test "the keys work on everything that Tab reaches, but for the search, where they type" {
+  set_time_limit(5m)
+  tab = open_at(1, cases.careful, 600, is_revealed: true)
+
+  // On a phone, a table has another menu for its order.
+  tab.resize(390, 844)
+  var menus = 0, searches = 0
+  while not tab.is_focused("Take back the Soft change at 03:02:00") {
+    tab.press("tab")
+    if tab.count(css("[type=search]:focus")) == 1 {
+      searches += 1
+      for key in ["l", "j", "k", "?"] { tab.press(key) }
+      expect tab.value("Search") == "ljk?" and text_of(tab, "#clock") == "22:01:00"
+      tab.type("Search", "")
+    } else if tab.count(css(":is(select, input):focus")) == 1 {
+      menus += tab.count(css("select:focus"))
+      expect_keys_work(tab, "22:01:00", "22:11:00")
+    } else {
+      tab.press("l")
+      expect text_of(tab, "#clock") == "22:11:00"
+      tab.press("j")
+    }
+  }
+
+  expect menus == 3 and searches == 1
 }
