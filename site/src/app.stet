@@ -32,7 +32,10 @@ var shows_guide = false
 var listener = shortcuts.Listener()
 
 fn press(event: KeyEvent) {
-  shortcut = @listener.press(event, keys.commands) else return
+  // A menu counts as a text field, but here nobody needs to type in one.
+  is_typing = event.in_text_field and Window.find("select:focus", "").is_empty()
+  shortcut =
+    @listener.press(KeyEvent { ..event, in_text_field: is_typing }, keys.commands) else return
   match shortcut {
     :toggle => playback.toggle()
     :rewind => playback.skip(-10)
