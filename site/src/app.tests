@@ -1,6 +1,6 @@
 import test_tabs { css, open_tab, wait }
 import ./cases { change_at, minute_of }
-import ./screen { click_at, everything_saved, go_to_minute, open_with, text_of }
+import ./screen { click_at, everything_saved, go_to_minute, open_touch_screen, open_with, text_of }
 import ./triggers { Trigger }
 
 with test_tabs
@@ -75,6 +75,14 @@ test "the forecasts and the totals fit a small phone, with nothing cut off or ov
     labels = tab.bounding_boxes(css("#goals :is(h2, small, li, .figure, .forecast > *)"))
     for i, label in labels { expect not labels[..i].any(other => other.overlaps(label)) }
   }
+}
+
+test "a small touch screen doesn't scroll sideways, before or after the reveal" {
+  set_time_limit(2m)
+  tab = open_touch_screen(each(320, 344), 700)
+  expect not tab.overflows_horizontally(css("html"))
+  tab.tap("Run to the end of the shift")
+  expect not tab.overflows_horizontally(css("html"))
 }
 
 test "the whole desk is in view at once on a laptop" {
