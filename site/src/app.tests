@@ -1,4 +1,4 @@
-import test_tabs { css, open_tab, wait }
+import test_tabs { BrowserTab, css, open_tab, wait }
 import ./cases { change_at, minute_of }
 import ./screen { click_at, everything_saved, go_to_minute, open_touch_screen, open_with, text_of }
 import ./triggers { Trigger }
@@ -83,6 +83,34 @@ test "a small touch screen doesn't scroll sideways, before or after the reveal" 
   expect not tab.overflows_horizontally(css("html"))
   tab.tap("Run to the end of the shift")
   expect not tab.overflows_horizontally(css("html"))
+}
+
+// Nothing may spill out of the page or a panel, and the playback controls each have to be whole.
+fn expect_fit(tab: BrowserTab) {
+  expect not tab.overflows_horizontally(css("html, .panel, .transport :is(div, p, button)"))
+  panel = tab.bounding_box(css(".transport"))
+  controls = tab.bounding_boxes(css(".transport :is(#clock, button)"))
+  expect controls.size == 9
+  for i, control in controls {
+    expect panel.x < control.x and control.x + control.width < panel.x + panel.width
+    expect control.width >= 32.0 and not controls[..i].any(other => other.overlaps(control))
+  }
+}
+
+test "from 320 px up, by touch or by mouse, everything stays inside the page and its panel" {
+  set_time_limit(5m)
+  tab = if each(true, false) { open_touch_screen(320, 720) } else { open_tab("/") }
+  tab.click("Play")
+
+  // These include both sides of each width at which the layout changes.
+  widths = [320, 321, 344, 360, 375, 390, 430, 540, 704, 705, 768, 1024, 1152, 1153, 1280, 1920]
+  for control in ["Soft: keep 1 in 5", "Run to the end of the shift", "Jump to 22:32:04"] {
+    tab.click(control)
+    for width in widths {
+      tab.resize(width, 720)
+      expect_fit(tab)
+    }
+  }
 }
 
 test "the whole desk is in view at once on a laptop" {
