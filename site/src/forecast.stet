@@ -61,6 +61,8 @@ pub fn Projection.new(replay: Replay, now: Tick) -> Projection {
   claim terminates
 
   (held, parting) = (replay.plan.held_from(now), replay.plan.next_change(now))
+
+  // Up to there the two plans agree, so their detectors do too.
   proof later_choices_do_not_matter(replay.night, replay.plan, held, parting)
   Projection { night: replay.night, held, detector: replay.at(parting) }
 }
