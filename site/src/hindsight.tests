@@ -3,7 +3,7 @@ import ./clock { exact_time }
 import ./model
 import ./night { Night }
 import ./plan { Change }
-import ./screen { go_to_minute, open_saved, style_number, text_of }
+import ./screen { go_to_minute, open_at, style_number, text_of }
 import ./tally { Fate }
 
 with test_tabs
@@ -83,7 +83,7 @@ test "an event's story gives way when it's closed, or playback goes on" {
 
 test "before dawn, a rare event looks like any other, even from its own tick" {
   event = rare.of_night(Night(1))[0]
-  tab = open_saved(1, `{"bookmark":{"at":` + "{event.at}" + `}}`)
+  tab = open_at(1, [], event.at)
   expect tab.texts(css(".caption span")) == ["Muon", "Recorded"]
   expect tab.count(css("path.track")) == 1 and not tab.screen().contains("Fourfold Wisp")
 

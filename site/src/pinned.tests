@@ -3,12 +3,12 @@
 // new figures: undo the edit, or make it a night with a new number.
 import codec
 import sha256
-import test_tabs { css }
+import test_tabs { css, open_tab }
 import ./clock { night_ticks }
 import ./mishaps { Mishap }
 import ./night { Crossing, Night, NightNumber, night_count }
 import ./rare
-import ./screen { open_saved }
+import ./screen { everything_saved, open_saved }
 
 // A new night needs a row in each table below.
 expect night_count == 12
@@ -74,11 +74,27 @@ const saved_results: List<Text> = [
   "32 recorded | 8 skipped | 0 lost | 26,993 | 48,951 | 48,876 | 941",
 ]
 
-test "a shift that was saved on any night still shows the result that it had" with test_tabs {
+test "a shift that was saved on any night, in either form, still shows its result" with test_tabs {
   set_time_limit(2m)
   number = each(1..=night_count)
-  tab = open_saved(number, saved_progress)
+  tab = open_saved(each(todays_form(number), retired_form(number)))
   expect tab.texts(css("#lane-rare li, #ledger dd b")).join(" | ") == saved_results[number - 1]
+}
+
+test "the page writes a finished shift in today's form, and nothing else" with test_tabs {
+  set_time_limit(2m)
+  tab = open_tab("/")
+  tab.type("Night", "Night 7")
+  tab.click("Start over")
+  tab.click("Erase and start over")
+  tab.click("Jet: keep 1 in 3")
+  tab.click("Run to the end of the shift")
+  expect everything_saved(tab).map((key, text) => "{key} {text}").sorted() == [
+    `last-night 7`,
+    `night-7/dawn {"attempt":1}`,
+    `night-7/place {"attempt":1,"at":288000}`,
+    `night-7/work {"attempt":1,"changes":[{"at":0,"trigger":"jet","prescale":3}]}`,
+  ]
 }
 
 fn digest(text: Str) -> Text { codec.hex(sha256.sha256(text)[..8]) }
@@ -119,12 +135,29 @@ fn digest_of_rare_events(number: NightNumber) -> Text {
   digest(rare.of_night(Night(number)).map(event => "{event.at} {event.species.name}").join("\n"))
 }
 
-// This is how the page has always written a night's progress. It changes every trigger.
-const saved_progress = `{"changes":[`
+// These change every trigger.
+const saved_changes = `[`
   + `{"at":0,"trigger":"jet","prescale":3},`
   + `{"at":599,"trigger":"soft","prescale":5},`
   + `{"at":70200,"trigger":"photon","prescale":20},`
   + `{"at":70200,"trigger":"muon","prescale":2},`
   + `{"at":150001,"trigger":"photon","prescale":1},`
   + `{"at":230017,"trigger":"missing","prescale":10}`
-  + `],"bookmark":{"at":288000,"has_reached_dawn":true}}`
+  + `]`
+
+// A finished shift, as the page saves it today. Both forms are spelled out here, so that no edit to
+// a shared helper can move them.
+fn todays_form(number: NightNumber) -> List<(Text, Text)> {
+  [
+    ("last-night", "{number}"),
+    ("night-{number}/work", `{"attempt":1,"changes":` + saved_changes + `}`),
+    ("night-{number}/dawn", `{"attempt":1}`),
+    ("night-{number}/place", `{"attempt":1,"at":288000}`),
+  ]
+}
+
+// The same shift, as the page saved it when everything was under one key.
+fn retired_form(number: NightNumber) -> List<(Text, Text)> {
+  progress = `{"changes":` + saved_changes + `,"bookmark":{"at":288000,"has_reached_dawn":true}}`
+  [("shifts", "\{\"last_night\":{number},\"nights\":[[{number},{progress}]]\}")]
+}

@@ -1,7 +1,7 @@
 import test_tabs { BoundingBox, BrowserTab, css, open_tab, wait }
 import ./clock { exact_time }
 import ./night { Night }
-import ./screen { click_at, open_saved, text_of }
+import ./screen { click_at, open_at, text_of }
 
 with test_tabs
 
@@ -24,7 +24,7 @@ test "a click on the middle of a diamond jumps to that event, and not to the nex
 test "every diamond answers a click on the part of it that shows, however crowded they are" {
   set_time_limit(5m)
   (width, night) = each((360, 8), (740, 5), (1280, 11))
-  tab = open_saved(night, `{"bookmark":{"at":288000,"has_reached_dawn":true}}`)
+  tab = open_at(night, [], 288_000, is_revealed: true)
   tab.resize(width, 2400)
   for i, event in rare.of_night(Night(night)) {
     // A diamond's tips are under 6 pixels from its middle, and it's drawn over earlier ones. This

@@ -1,7 +1,6 @@
 import test_tabs { css, open_tab, wait }
-import ./cases
 import ./night { night_count }
-import ./screen { go_to_minute, open_at, open_saved, text_of, trace_of }
+import ./screen { go_to_minute, json_of, open_at, open_saved, text_of, trace_of }
 
 with test_tabs
 
@@ -92,19 +91,13 @@ test "a second tab doesn't bring back the rare events of a night that was starte
 
 test "a tab that slept through another's change doesn't erase it" {
   tab = open_tab("/")
-  saved = `{"nights":[[1,{"changes":[{"at":0,"trigger":"jet","prescale":3}]}]]}`
-  tab.store(:local, "shifts", saved, is_heard: false)
+  work = `{"changes":[{"at":0,"trigger":"jet","prescale":3}]}`
+  (key, text) = each(("night-1/work", "{work}"), ("shifts", "\{\"nights\":[[1,{work}]]\}"))
+  tab.store(:local, key, text, is_heard: false)
   tab.click("Muon: keep 1 in 2")
   expect tab.texts(css(".flag")) == ["1:3", "1:2"]
   tab.reload()
   expect tab.texts(css(".flag")) == ["1:3", "1:2"]
-}
-
-test "a save that makes no sense gives a fresh night" {
-  tab = open_tab("/")
-  tab.store(:local, "shifts", each("nonsense", `{"last_night": 99}`))
-  tab.reload()
-  expect tab.value("Night") == "1" and text_of(tab, "#clock") == "22:00:00"
 }
 
 test "the shift goes on when the browser has no room to save it" {
@@ -130,12 +123,16 @@ test "with no room to save, a night is still revealed, kept while she visits ano
 }
 
 test "saved changes that are out of order, repeated or at either end of the night still load" {
-  progress = `{"changes":[`
-    + `{"at":288000,"trigger":"muon","prescale":50},`
-    + `{"at":600,"trigger":"jet","prescale":3},`
-    + `{"at":0,"trigger":"jet","prescale":2},`
-    + `{"at":600,"trigger":"jet","prescale":7}]}`
-  tab = open_saved(12, progress)
+  changes = [
+    Change { at: 288_000, trigger: :muon, prescale: 50 },
+    Change { at: 600, trigger: :jet, prescale: 3 },
+    Change { at: 0, trigger: :jet, prescale: 2 },
+    Change { at: 600, trigger: :jet, prescale: 7 },
+  ]
+
+  // The old save here has no bookmark, which it could leave out.
+  old_text = "\{\"last_night\":12,\"nights\":[[12,\{\"changes\":{json_of(changes)}\}]]\}"
+  tab = if each(true, false) { open_at(12, changes, 0) } else { open_saved([("shifts", old_text)]) }
   tab.click("Run to the end of the shift")
   expect tab.texts(css("#changes span"))
     == ["Jet keeps 1 in 2", "Jet keeps 1 in 7", "Muon keeps 1 in 50"]
@@ -157,19 +154,6 @@ test "every night is saved to keys of its own" {
     tab.type("Night", "Night {night}")
     expect tab.texts(css("#changes .link")) == ["22:{night.zero_pad(2)}:00"]
   }
-}
-
-test "a save from under one key takes new work, and nothing that she has erased comes back from it" {
-  tab = open_at(2, cases.forgetful, 600, is_revealed: true)
-  old_text = tab.stored(:local, "shifts")
-  tab.click("Take back the Soft change at 22:00:00")
-  tab.reload()
-  expect text_of(tab, "#clock") == "22:01:00" and tab.count(css(".mark, .flag")) == 41
-  tab.click("Start over")
-  tab.click("Erase and start over")
-  tab.reload()
-  expect text_of(tab, "#clock") == "22:00:00" and tab.count(css(".mark, .flag")) == 0
-  expect tab.value("Night") == "2" and tab.stored(:local, "shifts") == old_text
 }
 
 test "what there was no room for is saved by her next move, once there is" {

@@ -2,21 +2,48 @@
 import test_tabs { BrowserTab, css, open_blank_tab }
 import ./plan { Change }
 
-// Opens the page in a browser that has saved one night's progress, which is given as JSON.
-pub fn open_saved(night: Int, progress: Str) -> BrowserTab {
+// Opens the page in a browser that has saved some keys, each with its text.
+pub fn open_saved(saved: [(Text, Text)]) -> BrowserTab {
   tab = open_blank_tab()
-  tab.store(:local, "shifts", "\{\"last_night\":{night},\"nights\":[[{night},{progress}]]\}")
+  for (key, text) in saved { tab.store(:local, key, text) }
   tab.visit("/")
   tab
 }
 
-// Opens a night that was left at a tick, with some changes already made.
-pub fn open_at(night: Int, changes: [Change], at: Int, is_revealed: Bool = false) -> BrowserTab {
-  saved = changes.map(
+// The keys that the page saves for a night that was left at a tick, with some changes made.
+pub fn save_of(night: Int, changes: [Change], at: Int, is_revealed: Bool) -> List<(Text, Text)> {
+  var saved: List<(Text, Text)> = [
+    ("last-night", "{night}"),
+    ("night-{night}/work", "\{\"attempt\":0,\"changes\":{json_of(changes)}\}"),
+    ("night-{night}/place", "\{\"attempt\":0,\"at\":{at}\}"),
+  ]
+  if is_revealed { saved.push(("night-{night}/dawn", `{"attempt":0}`)) }
+  saved
+}
+
+// The same in the retired form, which is only for tests of that.
+pub fn old_save_of(
+  night: Int,
+  changes: [Change],
+  at: Int,
+  is_revealed: Bool,
+) -> List<(Text, Text)> {
+  bookmark = "\{\"at\":{at},\"has_reached_dawn\":{is_revealed}\}"
+  progress = "\{\"changes\":{json_of(changes)},\"bookmark\":{bookmark}\}"
+  [("shifts", "\{\"last_night\":{night},\"nights\":[[{night},{progress}]]\}")]
+}
+
+// Changes as both forms list them.
+pub fn json_of(changes: [Change]) -> Text {
+  each_change = changes.map(
     it => "\{\"at\":{it.at},\"trigger\":\"{it.trigger.name}\",\"prescale\":{it.prescale}\}"
   )
-  bookmark = "\{\"at\":{at},\"has_reached_dawn\":{is_revealed}\}"
-  open_saved(night, "\{\"changes\":[{saved.join(",")}],\"bookmark\":{bookmark}\}")
+  "[{each_change.join(",")}]"
+}
+
+// Opens a night that was left at a tick, with some changes already made.
+pub fn open_at(night: Int, changes: [Change], at: Int, is_revealed: Bool = false) -> BrowserTab {
+  open_saved(save_of(night, changes, at, is_revealed))
 }
 
 // Opens the first night at 22:00, with some changes already made.

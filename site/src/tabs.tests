@@ -1,8 +1,9 @@
 // However many tabs are open, the browser keeps what she did, in the order that she did it.
 import random { Rng }
 import test_tabs { BrowserTab, css, open_tab, wait }
+import ./cases { change_at }
 import ./clock { exact_time }
-import ./screen { go_to_minute, open_saved, text_of }
+import ./screen { go_to_minute, open_at, open_saved, text_of }
 import ./triggers { Trigger }
 
 with test_tabs
@@ -129,11 +130,18 @@ test "whatever she does first in a tab that slept, it keeps the change and the r
     ("Back to 22:00", "1:5 1:3", "22:00:00"),
   )
   (soft, jet) = (`{"at":0,"trigger":"soft","prescale":5}`, `{"at":0,"trigger":"jet","prescale":3}`)
-  tab = open_saved(1, `{"bookmark":{"at":600},"changes":[` + soft + `]}`)
-  missed = `{"bookmark":{"at":36000,"has_reached_dawn":true},"changes":[` + "{soft},{jet}" + `]}`
 
-  // The other tab may still be running the page that kept everything under one key.
-  if each(true, false) {
+  // Her save may be an old one, and the other tab may then still be running the page that wrote it.
+  (is_hers_old, is_other_old) = each((false, false), (true, false), (true, true))
+  tab = if is_hers_old {
+    known = `{"bookmark":{"at":600},"changes":[` + soft + `]}`
+    open_saved([("shifts", `{"last_night":1,"nights":[[1,` + known + `]]}`)])
+  } else {
+    open_at(1, [change_at("22:00", :soft, 5)], 600)
+  }
+
+  if is_other_old {
+    missed = `{"bookmark":{"at":36000,"has_reached_dawn":true},"changes":[` + "{soft},{jet}" + `]}`
     tab.store(:local, "shifts", `{"nights":[[1,` + missed + `]]}`, is_heard: false)
   } else {
     tab.store(:local, "night-1/work", `{"changes":[` + "{soft},{jet}" + `]}`, is_heard: false)
