@@ -1,9 +1,10 @@
-import test_tabs { css, open_tab }
+import test_tabs { css, open_tab, wait }
+import ./cases { minute_of }
 import ./clock { exact_time }
 import ./model
 import ./night { Night }
 import ./plan { Change }
-import ./screen { set_page_size, style_number, text_of }
+import ./screen { go_to_minute, set_page_size, style_number, text_of }
 
 with test_tabs
 
@@ -68,4 +69,44 @@ test "the table says which ten of the forty it shows, and its pages have each of
   }
 
   expect tab.is_disabled("Next page")
+}
+
+test "a shift on the last night has the owner's goals, fates, lapses and worst change" {
+  set_time_limit(2m)
+  tab = open_tab("/")
+  tab.type("Night", "Night 12")
+  for (time, control) in [
+    ("22:00", "Soft: keep 1 in 5"),
+    ("00:02", "Muon: keep 1 in 10"),
+    ("01:22", "Soft: keep 1 in 20"),
+    ("03:04", "Jet: keep 1 in 20"),
+    ("04:35", "Soft: keep 1 in 1"),
+  ] {
+    go_to_minute(tab, minute_of(time))
+    tab.click(control)
+  }
+
+  tab.click("Run to the end of the shift")
+  wait(1s)
+  expect tab.texts(css("#goals .figure")) == ["13.4 / 24 min", "6,147 / 10,500", "76.1% / 88.0%"]
+  expect tab.texts(css(".verdict")) == ["met", "missed", "missed"]
+  expect tab.texts(css("#lane-rare li")) == ["31 recorded", "8 skipped", "1 lost"]
+  expect tab.texts(css(".lapse")) == [
+    "Muon until 06:00, skipping 6 rare events",
+    "Soft until 04:35, skipping 0 rare events",
+    "Jet until 06:00, skipping 0 rare events",
+  ]
+  expect text_of(tab, ".extremes .loss") == "Muon 1 in 10 at 00:02:00"
+  expect tab.texts(css(".amount"))[4..8] == ["−10.0 loss", "−19.2 gain", "+163 gain", "−6 loss"]
+}
+
+test "a search narrows the table, and leaves the bars above it alone" {
+  tab = open_tab("/")
+  tab.click("Run to the end of the shift")
+  tab.type("Search", "wisp")
+  wait(1s)
+  expect tab.is_visible("1–10 of 12")
+  expect tab.texts(css("#events .row-link"))[..2] == ["22:03:35", "22:32:04"]
+  expect tab.texts(css("td .fate"))[..2] == ["Recorded", "Lost"]
+  expect tab.texts(css(".parts span")) == ["30 recorded", "10 lost", "30 recorded", "10 lost"]
 }

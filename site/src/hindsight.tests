@@ -92,3 +92,15 @@ test "before dawn, a rare event looks like any other, even from its own tick" {
   expect tab.texts(css(".caption span")) == ["Fourfold Wisp", "Recorded"]
   expect tab.count(css("path.track")) == 4
 }
+
+test "an event's story lasts through a skip, but not through a visit to another night" {
+  tab = open_tab("/")
+  tab.click("Run to the end of the shift")
+  tab.click("Fourfold Wisp at 22:32:04, lost")
+  tab.press("l")
+  expect text_of(tab, "#clock") == "22:42:04"
+  expect text_of(tab, "#notice h2") == "22:32:04 A Fourfold Wisp was lost"
+  for night in ["Night 2", "Night 1"] { tab.type("Night", night) }
+  expect text_of(tab, "#clock") == "22:42:04"
+  expect text_of(tab, "#notice h2") == "22:00 The desk is yours"
+}

@@ -1,6 +1,6 @@
-import test_tabs { BrowserTab, css, open_tab }
-import ./cases
-import ./screen { open_at, text_of }
+import test_tabs { BrowserTab, css, open_tab, wait }
+import ./cases { minute_of }
+import ./screen { go_to_minute, open_at, text_of }
 
 with test_tabs
 
@@ -59,4 +59,16 @@ test "the keys work on everything that Tab reaches, but for the search, where th
   }
 
   expect menus == 3 and searches == 1
+}
+
+test "L stops at 06:00 and reveals the night, where K does nothing and J goes back" {
+  tab = open_tab("/")
+  go_to_minute(tab, minute_of("05:55"))
+  tab.press("l")
+  expect text_of(tab, "#notice h2") == "06:00 You recorded 30 of 40 rare events"
+  tab.press("k")
+  wait(1s)
+  expect text_of(tab, "#clock") == "06:00:00" and text_of(tab, "#play") == "Play"
+  tab.press("j")
+  expect text_of(tab, "#clock") == "05:50:00" and tab.count(css(".mark")) == 40
 }

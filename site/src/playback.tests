@@ -1,4 +1,4 @@
-import test_tabs { open_tab, wait }
+import test_tabs { BrowserTab, open_tab, wait }
 import ./screen { go_to_minute, text_of }
 
 with test_tabs
@@ -62,4 +62,22 @@ test "the night doesn't run on while its tab is hidden" {
 
   // The first frame back counts for a quarter of a second at most, which is a minute of the night.
   expect "22:00:00" < text_of(tab, "#clock") < "22:01:30"
+}
+
+fn choices(tab: BrowserTab) -> (Text, Bool) {
+  (text_of(tab, ".transport [aria-pressed=true]"), tab.is_checked("Pause at alarms"))
+}
+
+test "the speed and Pause at alarms last through another night and Start over, but not a reload" {
+  set_time_limit(2m)
+  tab = open_tab("/")
+  tab.click("15 min/s")
+  tab.click("Pause at alarms")
+  tab.type("Night", "Night 2")
+  expect choices(tab) == ("15 min/s", false)
+  tab.click("Start over")
+  tab.click("Erase and start over")
+  expect choices(tab) == ("15 min/s", false)
+  tab.reload()
+  expect tab.value("Night") == "2" and choices(tab) == ("4 min/s", true)
 }

@@ -1,4 +1,4 @@
-import test_tabs { css, open_tab, wait }
+import test_tabs { BrowserTab, css, open_tab, wait }
 import ./night { night_count }
 import ./screen { go_to_minute, json_of, open_at, open_saved, text_of, trace_of }
 
@@ -182,4 +182,47 @@ test "damage to one night's changes loses only those, and Start over still hides
   expect tab.stored(:local, "night-2/work.unread") == "nonsense"
   tab.type("Night", "Night 1")
   expect tab.texts(css(".flag")) == ["1:3"]
+}
+
+// Night 7 in its third attempt, with Soft changed at 22:00 and Jet a tick after midnight.
+fn open_third_attempt(revealed: Str, place: Str) -> BrowserTab {
+  open_saved([
+    ("last-night", "7"),
+    (
+      "night-7/work",
+      `{"attempt":2,"changes":[{"at":0,"trigger":"soft","prescale":5},{"at":72001,"trigger":"jet","prescale":3}]}`,
+    ),
+    ("night-7/dawn", revealed),
+    ("night-7/place", place),
+  ])
+}
+
+test "a save opens on the very tick where it was left" {
+  (at, ahead, forecasts) =
+    each((72_000, 1, "94.2 min 4,296 81.0%"), (72_001, 0, "79.7 min 4,439 76.2%"))
+  tab = open_third_attempt(`{"attempt":2}`, "\{\"attempt\":2,\"at\":{at}\}")
+  expect tab.value("Night") == "7" and text_of(tab, "#clock") == "00:00:00"
+  expect tab.texts(css("#lane-rare li")) == ["34 recorded", "2 skipped", "4 lost"]
+  expect tab.texts(css("#changes small")) == List.filled(ahead, "still ahead")
+  expect tab.texts(css(".forecast b")).join(" ") == forecasts
+}
+
+test "a reveal or a place that's damaged, or is from another attempt, counts as never saved" {
+  (revealed, place, clock, marks) = each(
+    (`{"attempt":1}`, `{"attempt":1,"at":72000}`, "22:00:00", 0),
+    (`{"attempt":2}`, "nonsense", "22:00:00", 40),
+    ("nonsense", `{"attempt":2,"at":72000}`, "00:00:00", 0),
+  )
+  tab = open_third_attempt(revealed, place)
+  expect text_of(tab, "#clock") == clock and tab.count(css(".mark")) == marks
+  expect tab.texts(css("#changes span")) == ["Soft keeps 1 in 5", "Jet keeps 1 in 3"]
+}
+
+// README.md lists this as a limit.
+test "with the reveal damaged at 06:00, the banner counts nothing until she gets there again" {
+  tab = open_third_attempt("nonsense", `{"attempt":2,"at":288000}`)
+  expect text_of(tab, "#notice h2") == "06:00 You recorded 0 of 0 rare events"
+  tab.click("Rewind 10 minutes")
+  tab.click("Run to the end of the shift")
+  expect text_of(tab, "#notice h2") == "06:00 You recorded 34 of 40 rare events"
 }
