@@ -3,8 +3,11 @@
 //
 // A browser has no lock on its storage, so a window that writes a key can undo what another has
 // just written there. Her work, the reveal and her place therefore have a key each, and watching
-// never writes the first. Start over writes only that one: it begins a new attempt, in which the
+// never alters the first. Start over alters only that one: it begins a new attempt, in which the
 // reveal and the place of any other attempt count for nothing.
+//
+// saving.stet writes just the keys that an update alters, with one exception. Once a write has
+// failed, the night's next update of any kind tries it again, so watching may then write her work.
 must not panic
 
 import json { Json }

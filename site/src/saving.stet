@@ -1,46 +1,36 @@
-// What the browser keeps between visits.
-import json { Json }
+// What the browser keeps between visits: the last night that was open, and each night's progress.
 import storage
 import ./clock { Tick }
-import ./night { NightNumber }
+import ./night { NightNumber, night_count }
+import ./old_save { OldSave }
 import ./plan { Change }
 import ./progress { Dawn, Place, Progress, Update, Work }
-
-// The page once kept everything under one key. That's never written now, and stands in for each
-// part that has no key of its own yet.
-data Bookmark { at: Tick = 0, has_reached_dawn: Bool = false }
-data OldProgress { changes: List<Change> = [], bookmark: Bookmark = Bookmark {} }
-data Saved { last_night: NightNumber = 1, nights: Map<Int, OldProgress> = Map() }
-Saved is Json
 
 pub var saves_by_other_tabs = 0
 
 fn hear_other_tab() { @saves_by_other_tabs +%= 1 }
 
-live old_save = storage.slot("shifts", Saved {}, on.outside_change: hear_other_tab())
-live last_opened = storage.slot<NightNumber>("last-night", @old_save.value.last_night)
+// This stands in for each key below that has nothing readable under it.
+live retired = storage.slot("shifts", OldSave {}, on.outside_change: hear_other_tab())
 
+live last_opened = storage.slot<NightNumber>("last-night", @retired.value.last_night)
+
+// One night's three keys.
 helper night_slots(number: NightNumber) {
-  live was = @old_save.value.nights.get(number) else OldProgress {}
+  live fallback = @retired.value.progress(number)
 
-  live work = storage.slot(
-    "night-{number}/work",
-    Work { changes: @was.changes },
-    on.outside_change: hear_other_tab(),
-  )
+  live work =
+    storage.slot<Work>("night-{number}/work", @fallback.work, on.outside_change: hear_other_tab())
 
-  live dawn = storage.slot(
-    "night-{number}/dawn",
-    Dawn { attempt: if @was.bookmark.has_reached_dawn { 0 } else { none } },
-    on.outside_change: hear_other_tab(),
-  )
+  live dawn =
+    storage.slot<Dawn>("night-{number}/dawn", @fallback.dawn, on.outside_change: hear_other_tab())
 
-  live place = storage.slot("night-{number}/place", Place { at: @was.bookmark.at })
+  live place = storage.slot<Place>("night-{number}/place", @fallback.place)
   pub live progress = Progress { work: @work.value, dawn: @dawn.value, place: @place.value }
 
   pub fn save(update: Update) {
     // A tab that was frozen hasn't heard what others saved meanwhile.
-    @old_save.read_again()
+    @retired.read_again()
     @work.read_again()
     @dawn.read_again()
     @place.read_again()
@@ -54,7 +44,9 @@ helper night_slots(number: NightNumber) {
   }
 }
 
-// A slot's key is fixed, and slots can't be put in a list.
+// A slot's key is fixed, and slots can't be put in a list, returned or given to a closure. So each
+// night is named to make its slots, to read them and to write them. If `night_count` changes,
+// `nights` doesn't compile, and `save` isn't proved, until each has every night.
 live night_1 = night_slots(1)
 live night_2 = night_slots(2)
 live night_3 = night_slots(3)
@@ -68,7 +60,7 @@ live night_10 = night_slots(10)
 live night_11 = night_slots(11)
 live night_12 = night_slots(12)
 
-live nights = [
+live nights: [Progress; night_count] = [
   @night_1.progress,
   @night_2.progress,
   @night_3.progress,
