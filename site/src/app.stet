@@ -57,7 +57,7 @@ view Page() {
       <Lanes/>
       <aside><EventDisplay/><Goals/><Ledger/></aside>
     </div>
-    if playback.has_reached_dawn { <Debrief/> }
+    if playback.is_revealed { <Debrief/> }
     <div class="logs"><Calls/><Changes/></div>
     <TapShield>
       if @shows_guide { <Guide on.close={@shows_guide = false}/> }

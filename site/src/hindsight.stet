@@ -11,12 +11,12 @@ var chosen_tick: Tick? = none
 var appraisal: Appraisal? = none
 
 // Everything about rare events comes from here, so no view can give one away early.
-fn revealed(replay: Replay) -> List<Sighting> {
-  if playback.has_reached_dawn { rare.sightings(replay) } else { [] }
+fn sightings_if_revealed(replay: Replay) -> List<Sighting> {
+  if playback.is_revealed { rare.sightings(replay) } else { [] }
 }
 
-pub live mine = revealed(shift.replay)
-pub live untouched = revealed(shift.untouched)
+pub live mine = sightings_if_revealed(shift.replay)
+pub live untouched = sightings_if_revealed(shift.untouched)
 pub live chosen = @mine.first_where(sighting => sighting.at == @chosen_tick)
 
 pub live reports = shift.night.mishaps.map(mishap => {
@@ -24,14 +24,14 @@ pub live reports = shift.night.mishaps.map(mishap => {
 })
 
 // The worths of as many of her current changes, from the first on, as have been worked out.
-pub live worths: List<Figures> = if playback.has_reached_dawn {
+pub live worths: List<Figures> = if playback.is_revealed {
   @appraisal?.worths_for(shift.replay) else []
 } else {
   []
 }
 
 task appraise {
-  run while playback.has_reached_dawn
+  run while playback.is_revealed
   restart on shift.night.number, shift.plan
 
   @appraisal = Appraisal(shift.replay)

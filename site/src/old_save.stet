@@ -6,9 +6,11 @@ import json { Json }
 import ./clock { Tick }
 import ./night { NightNumber }
 import ./plan { Change }
-import ./progress { Dawn, Place, Progress, Work }
+import ./progress { Reveal, Place, Progress, Work }
 
-data OldBookmark { at: Tick = 0, has_reached_dawn: Bool = false }
+data OldBookmark { at: Tick = 0, is_revealed: Bool = false }
+OldBookmark is Json { is_revealed as "has_reached_dawn" }
+
 data OldNight { changes: List<Change> = [], bookmark: OldBookmark = OldBookmark {} }
 
 pub data OldSave { last_night: NightNumber = 1, nights: Map<Int, OldNight> = Map() }
@@ -19,7 +21,7 @@ pub fn OldSave.progress(self, number: NightNumber) -> Progress {
   was = @nights.get(number) else OldNight {}
   Progress {
     work: Work { changes: was.changes },
-    dawn: Dawn { attempt: if was.bookmark.has_reached_dawn { 0 } else { none } },
+    revealed: Reveal { attempt: if was.bookmark.is_revealed { 0 } else { none } },
     place: Place { at: was.bookmark.at },
   }
 }

@@ -28,7 +28,7 @@ var begun_in_attempt = 0
 
 pub live minute: Minute = @now / ticks_per_minute
 pub live is_over = @now == night_ticks
-pub live has_reached_dawn = saving.of_night(shift.night.number).has_reached_dawn()
+pub live is_revealed = saving.of_night(shift.night.number).is_revealed()
 
 pub fn toggle() {
   if @is_playing or @is_over { return pause() }

@@ -17,16 +17,16 @@ import ./plan { Change, Plan, are_in_order, clash }
 pub data Work { attempt: Int = 0, changes: List<Change> = [] }
 Work is Json
 
-// The attempt that has reached dawn, if one has.
-pub data Dawn { attempt: Int? = none }
-Dawn is Json
+// The attempt in which she has reached 06:00 and been shown the rare events, if there is one.
+pub data Reveal { attempt: Int? = none }
+Reveal is Json
 
 pub data Place { attempt: Int = 0, at: Tick = 0 }
 Place is Json
 
-pub data Progress { work: Work, dawn: Dawn, place: Place }
+pub data Progress { work: Work, revealed: Reveal, place: Place }
 
-pub fn Progress.has_reached_dawn(self) -> Bool { @dawn.attempt == @work.attempt }
+pub fn Progress.is_revealed(self) -> Bool { @revealed.attempt == @work.attempt }
 
 pub fn Progress.left_at(self) -> Tick {
   if @place.attempt == @work.attempt { @place.at } else { 0 }
@@ -44,9 +44,9 @@ pub type Update =
 pub fn Progress.apply(edit self, update: Update) {
   // Watching leaves her work alone and never hides a night again. Her work leaves the rest alone.
   claim if update is :move(_) | :play(_, _) {
-    @work == old @work and (@has_reached_dawn() or not old @has_reached_dawn())
+    @work == old @work and (@is_revealed() or not old @is_revealed())
   } else {
-    @dawn == old @dawn and @place == old @place
+    @revealed == old @revealed and @place == old @place
   }
 
   claim match update {
@@ -54,7 +54,7 @@ pub fn Progress.apply(edit self, update: Update) {
       keeps_others(change, old @work.changes, @work.changes) and @work.attempt == old @work.attempt
     :start_over => @work.changes.is_empty()
       and @left_at() == 0
-      and not @has_reached_dawn()
+      and not @is_revealed()
       and @work.attempt != old @work.attempt
     :move(moment) => has_moved(old self, self, moment)
     :play(moment, attempt) => if attempt == @work.attempt {
@@ -73,21 +73,20 @@ pub fn Progress.apply(edit self, update: Update) {
   }
 }
 
-// Only dawn reveals a night, and what has been revealed can't be unseen by a rewind.
+// Only 06:00 reveals a night, and what has been revealed can't be unseen by a rewind.
 spec fn has_moved(was: Progress, now: Progress, moment: Tick) -> Bool {
-  now.left_at() == moment
-    and now.has_reached_dawn() == (moment == night_ticks or was.has_reached_dawn())
+  now.left_at() == moment and now.is_revealed() == (moment == night_ticks or was.is_revealed())
 }
 
 fn Progress.move_to(edit self, moment: Tick) {
   @place = Place { attempt: @work.attempt, at: moment }
-  if moment == night_ticks { @dawn = Dawn { attempt: @work.attempt } }
+  if moment == night_ticks { @revealed = Reveal { attempt: @work.attempt } }
 }
 
 // It's the next one, unless damage to the work has left the other two keys ahead of it.
 fn Progress.unused_attempt(self) -> Int {
   next = [@work.attempt +% 1, @work.attempt +% 2, @work.attempt +% 3]
-  next.first_where(it => it != @place.attempt and it != @dawn.attempt) else never
+  next.first_where(it => it != @place.attempt and it != @revealed.attempt) else never
 }
 
 // Whether every change in a list that a plan saved is still there, but for one trigger and tick.

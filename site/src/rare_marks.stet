@@ -10,11 +10,7 @@ pub view RareKey() {
   <ul>
     for fate in possible_fates {
       <li class="tint-{fate.name}">
-        if playback.has_reached_dawn {
-          "{hindsight.mine.count(it => it.fate == fate)}"
-        } else {
-          "?"
-        }
+        if playback.is_revealed { "{hindsight.mine.count(it => it.fate == fate)}" } else { "?" }
         " {fate.name}"
       </li>
     }
@@ -22,7 +18,7 @@ pub view RareKey() {
 }
 
 pub view RareMarks() {
-  if not playback.has_reached_dawn {
+  if not playback.is_revealed {
     <p class="sealed">
       <Icon name={icons.lock}/>"Hidden until 06:00. On a real shift, you'd never find out."
     </p>

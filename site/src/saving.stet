@@ -4,7 +4,7 @@ import ./clock { Tick }
 import ./night { NightNumber, night_count }
 import ./old_save { OldSave }
 import ./plan { Change }
-import ./progress { Dawn, Place, Progress, Update, Work }
+import ./progress { Reveal, Place, Progress, Update, Work }
 
 pub var saves_by_other_tabs = 0
 
@@ -22,24 +22,32 @@ helper night_slots(number: NightNumber) {
   live work =
     storage.slot<Work>("night-{number}/work", @fallback.work, on.outside_change: hear_other_tab())
 
-  live dawn =
-    storage.slot<Dawn>("night-{number}/dawn", @fallback.dawn, on.outside_change: hear_other_tab())
+  // This key keeps the name that it was first saved under.
+  // This key keeps the name that it was first saved under.
+  live revealed = storage.slot<Reveal>(
+    "night-{number}/dawn",
+    @fallback.revealed,
+    on.outside_change: hear_other_tab(),
+  )
 
   live place = storage.slot<Place>("night-{number}/place", @fallback.place)
-  pub live progress = Progress { work: @work.value, dawn: @dawn.value, place: @place.value }
+  pub live progress = Progress { work: @work.value, revealed: @revealed.value, place: @place.value }
 
   pub fn save(update: Update) {
     // A tab that was frozen hasn't heard what others saved meanwhile.
     @retired.read_again()
     @work.read_again()
-    @dawn.read_again()
+    @revealed.read_again()
     @place.read_again()
     var next = copy @progress
     next.apply(update)
 
     // A key is written only if this update alters it, or there was no room for the last that did.
     if next.work != @work.value or @work.has_failed { @work.change(it => it = copy next.work) }
-    if next.dawn != @dawn.value or @dawn.has_failed { @dawn.change(it => it = next.dawn) }
+    if next.revealed != @revealed.value or @revealed.has_failed {
+      @revealed.change(it => it = next.revealed)
+    }
+
     if next.place != @place.value or @place.has_failed { @place.set(next.place) }
   }
 }

@@ -54,6 +54,6 @@ task catch_up {
     @replay = saved_replay(@night.number)
   }
 
-  // A night that has been started over has no dawn to show.
-  if playback.is_over and not playback.has_reached_dawn { playback.resume() }
+  // A night that has been started over has no result to show.
+  if playback.is_over and not playback.is_revealed { playback.resume() }
 }
