@@ -38,14 +38,14 @@ fn press(event: KeyEvent) {
     @listener.press(KeyEvent { ..event, in_text_field: is_typing }, keys.commands) else return
   match shortcut {
     :toggle => playback.toggle()
-    :rewind => playback.skip(-10)
-    :forward => playback.skip(10)
+    :rewind => playback.rewind()
+    :forward => playback.go_forward()
     :guide => open_guide()
   }
 }
 
 fn open_guide() {
-  playback.pause()
+  playback.pause_and_save()
   @shows_guide = true
 }
 
@@ -57,7 +57,7 @@ view Page() {
       <Lanes/>
       <aside><EventDisplay/><Goals/><Ledger/></aside>
     </div>
-    if playback.is_revealed { <Debrief/> }
+    if shift.is_revealed { <Debrief/> }
     <div class="logs"><Calls/><Changes/></div>
     <TapShield>
       if @shows_guide { <Guide on.close={@shows_guide = false}/> }

@@ -5,6 +5,7 @@ import extra/data_table { DataTable, Query }
 import ./clock { Tick, exact_time }
 import ./hindsight
 import ./mishap_table { MishapTable }
+import ./navigation
 import ./rare { Sighting, possible_fates }
 import ./tally { Fate }
 import ./worth_table { WorthTable }
@@ -84,7 +85,7 @@ view Events() {
         "at" => <button
           class="link row-link"
           aria-label="Jump to {exact_time(row.at)}"
-          on.click={show(row.at)}
+          on.click={navigation.leave_debrief_for_event(row.at)}
         >
           {exact_time(row.at)}
         </button>
@@ -95,9 +96,4 @@ view Events() {
       }
     }
   </DataTable>
-}
-
-fn show(at: Tick) {
-  hindsight.jump_to(at)
-  hindsight.show_desk()
 }

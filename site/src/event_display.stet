@@ -31,7 +31,7 @@ pub view EventDisplay() {
     } else {
       <header><h2>"The beam is off"</h2></header>
       <CrossSection strokes={[]}/>
-      <Buffer waiting={shift.detector.waiting()}/>
+      <Buffer waiting={playback.detector.waiting()}/>
     }
   </section>
 }

@@ -58,7 +58,7 @@ view Lane(gauge: Gauge, name: Literal, label: Str, unit: Str, children: view()) 
       <p class="figure"><b>{@latest else "–"}</b>{unit}</p>
       <div class="detail">children()</div>
     </div>
-    <div class="plot" role="presentation" on.click={pause_at_pointer(event)}>
+    <div class="plot" role="presentation" on.click={move_to_pointer(event)}>
       <Trace gauge={gauge} label="{label} through the night" full_scale={@full_scale}/>
       <span class="scale" aria-hidden="true">"{@full_scale}"</span>
       if gauge is :rate(trigger) { <ChangeFlags trigger={trigger}/> }
@@ -71,9 +71,9 @@ view Playhead() {
   <span class="playhead" style.left="{across(playback.now)}%"></span>
 }
 
-fn pause_at_pointer(event: PointerEvent) {
+fn move_to_pointer(event: PointerEvent) {
   // A plot also hears clicks on its labels, which may lie off the end of the time axis.
   if not (0.0 <= event.x <= event.width) { return }
   minute = (event.x / event.width * F64(night_minutes)).round()
-  playback.pause_at(minute.to_int_clamped(0, night_minutes) * ticks_per_minute)
+  playback.move_and_save(minute.to_int_clamped(0, night_minutes) * ticks_per_minute)
 }

@@ -9,7 +9,7 @@ import ./tally { Fate }
 import ./wording { tenths }
 
 pub view Ledger() {
-  live mine = shift.detector.tally
+  live mine = playback.detector.tally
   live untouched = shift.untouched.at(playback.now).tally
 
   <section id="ledger" class="panel">
@@ -32,9 +32,9 @@ pub view Ledger() {
 }
 
 pub view Goals() {
-  live dead = goals.dead_tenths(shift.detector.dead_ticks)
-  live soft = shift.detector.calibration()
-  live kept = physics.kept(shift.detector)
+  live dead = goals.dead_tenths(playback.detector.dead_ticks)
+  live soft = playback.detector.calibration()
+  live kept = physics.kept(playback.detector)
 
   <section id="goals" class="panel">
     <header>
@@ -45,7 +45,7 @@ pub view Goals() {
       label="Limit dead time"
       tint="dead"
       share={F64(@dead) / 10.0 / F64(dead_minutes_allowed)}
-      verdict={goals.dead_time(shift.detector, playback.is_over)}
+      verdict={goals.dead_time(playback.detector, playback.is_over)}
       at_dawn={outlook.forecasts.map(it => "{tenths(it.dead.figure)} min")}
       is_on_course={outlook.forecasts?.dead.is_on_course}
     >
@@ -55,7 +55,7 @@ pub view Goals() {
       label="Record Soft events"
       tint="soft"
       share={F64(@soft) / F64(calibration_wanted)}
-      verdict={goals.calibration(shift.detector, playback.is_over)}
+      verdict={goals.calibration(playback.detector, playback.is_over)}
       at_dawn={outlook.forecasts?.soft.figure.with_commas()}
       is_on_course={outlook.forecasts?.soft.is_on_course}
     >
@@ -65,7 +65,7 @@ pub view Goals() {
       label="Physics kept"
       tint="physics"
       share={F64(@kept) / F64(physics_wanted)}
-      verdict={goals.physics_kept(shift.detector, playback.is_over)}
+      verdict={goals.physics_kept(playback.detector, playback.is_over)}
       at_dawn={outlook.forecasts.map(it => "{tenths(it.physics.figure)}%")}
       is_on_course={outlook.forecasts?.physics.is_on_course}
     >
@@ -80,7 +80,7 @@ view Shares() {
   <ul class="shares" aria-label="Each trigger's share of its real collisions recorded">
     for trigger in physics.counted_triggers {
       <li class="tint-{trigger.name}">
-        "{trigger.label} " <b>"{tenths(physics.share(shift.detector, trigger))}%"</b>
+        "{trigger.label} " <b>"{tenths(physics.share(playback.detector, trigger))}%"</b>
       </li>
     }
   </ul>

@@ -44,7 +44,7 @@ pub view Changes() {
 }
 
 view Stamp(at: Tick) {
-  <button class="link" aria-label="Go to {exact_time(at)}" on.click={playback.pause_at(at)}>
+  <button class="link" aria-label="Go to {exact_time(at)}" on.click={playback.move_and_save(at)}>
     {exact_time(at)}
   </button>
 }

@@ -1,5 +1,6 @@
 // The page's title, and the choices that apply to a whole night.
 import widgets/dialog
+import ./navigation
 import ./night { night_count }
 import ./playback
 import ./shift
@@ -18,7 +19,11 @@ pub view Masthead(on.help) {
         />
         "Pause at alarms"
       </label>
-      <select aria-label="Night" value={shift.night.number} on.change={shift.open(value)}>
+      <select
+        aria-label="Night"
+        value={shift.night.number}
+        on.change={navigation.open_night(value)}
+      >
         for number in 1..=night_count { <option value="{number}">"Night {number}"</option> }
       </select>
       <button class="ghost small" on.click={start_over()}>"Start over"</button>
@@ -30,7 +35,7 @@ pub view Masthead(on.help) {
 action start_over() {
   skip if running
 
-  playback.pause()
+  playback.pause_and_save()
   detail = "Your changes to this night will be erased, and its rare events hidden again."
   if await dialog.confirm(
     "Start this night over?",
@@ -38,6 +43,6 @@ action start_over() {
     accept: "Erase and start over",
     is_destructive: true,
   ) {
-    shift.start_over()
+    navigation.start_over()
   }
 }

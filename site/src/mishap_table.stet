@@ -5,6 +5,7 @@ import ./aftermath { Lapse }
 import ./clock { Tick, exact_time, hour_and_minute, ticks_per_minute }
 import ./hindsight
 import ./mishaps { Fault }
+import ./navigation
 import ./wording { tenths }
 
 data Row { start: Tick, name: Text, span: Text, dead: Text, untouched: Text, left_on: List<Text> }
@@ -48,7 +49,10 @@ pub view MishapTable() {
     <data_table.Table table={@table} label="Mishaps">
       view cell(row, field) {
         match field {
-          "name" => <button class="link row-link" on.click={hindsight.revisit(row.start)}>
+          "name" => <button
+            class="link row-link"
+            on.click={navigation.leave_debrief_for_moment(row.start)}
+          >
             {row.name}
           </button>
           "lapses" => <Lapses lines={row.left_on}/>

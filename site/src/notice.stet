@@ -3,16 +3,18 @@ import icons { Icon }
 import ./calls { Call }
 import ./clock { exact_time, hour_and_minute, moved, ticks_per_minute }
 import ./hindsight
+import ./navigation
 import ./playback
 import ./rare { Sighting }
 import ./shift
+import ./story
 import ./wording { listed }
 
 pub view Notice() {
   live latest = shift.crew_calls.last_where(call => call.at <= playback.now)
 
   <section id="notice" class="panel" role="status" tabindex="-1">
-    if hindsight.chosen is some(sighting) {
+    if story.sighting is some(sighting) {
       <Story sighting={sighting}/>
     } else if playback.is_over {
       <Result/>
@@ -48,12 +50,7 @@ view Result() {
       "Each diamond under the traces is a rare event. Click one to jump to its moment."
     </p>
   </div>
-  <button class="small" on.click={open_debrief()}>"Read the debrief"</button>
-}
-
-fn open_debrief() {
-  Window.focus("debrief")
-  Window.scroll_to("debrief")
+  <button class="small" on.click={navigation.scroll_to_debrief()}>"Read the debrief"</button>
 }
 
 view Story(sighting: Sighting) {
@@ -66,10 +63,10 @@ view Story(sighting: Sighting) {
       <p>"Step back and change a prescale to see if you can save it."</p>
     }
   </div>
-  <button class="small" on.click={playback.pause_at(moved(sighting.at, -ticks_per_minute))}>
+  <button class="small" on.click={playback.move_and_save(moved(sighting.at, -ticks_per_minute))}>
     "A minute before"
   </button>
-  <button class="ghost icon small" aria-label="Close this event" on.click={hindsight.close()}>
+  <button class="ghost icon small" aria-label="Close this event" on.click={story.close()}>
     <Icon name={icons.x}/>
   </button>
 }

@@ -1,11 +1,11 @@
 // The playhead. It only chooses which moment of the replay is shown.
+must not panic
+
 import ./calls
-import ./clock {
-  Minute, Tick, moved, night_minutes, night_ticks, ticks_per_minute, ticks_per_second,
-}
-import ./hindsight
+import ./clock { Minute, Tick, moved, night_ticks, ticks_per_minute, ticks_per_second }
 import ./saving
 import ./shift
+import ./story
 
 // `rate` is how many ticks go by in a second of playback.
 pub table Speed | label: Str  | rate: Int {
@@ -14,6 +14,9 @@ pub table Speed | label: Str  | rate: Int {
   usual         | "4 min/s"   | 4 * ticks_per_minute
   fast          | "15 min/s"  | 15 * ticks_per_minute
 }
+
+// How far the playhead goes at one press, back or forward.
+pub const skip_minutes = 10
 
 // A hidden tab gets no frames, and the night shouldn't run on unwatched.
 const longest_frame_ms = 250.0
@@ -28,65 +31,60 @@ var begun_in_attempt = 0
 
 pub live minute: Minute = @now / ticks_per_minute
 pub live is_over = @now == night_ticks
-pub live is_revealed = saving.of_night(shift.night.number).is_revealed()
+pub live detector = shift.replay.at(@now)
 
 pub fn toggle() {
-  if @is_playing or @is_over { return pause() }
+  if @is_playing or @is_over { return pause_and_save() }
   @is_playing = true
   @begun_in_attempt = saving.of_night(shift.night.number).work.attempt
 
-  // A chosen event would cover the alarms that playback stops for.
-  hindsight.close()
+  // A story would cover the alarms that playback stops for.
+  story.close()
 }
 
 pub fn set_speed(chosen: Speed) { @speed = chosen }
 
 pub fn set_stops_at_alarms(stops: Bool) { @stops_at_alarms = stops }
 
-pub fn pause_at(moment: Tick) {
-  stop_at(moment)
+// Every way of stopping comes through here. This neither saves nor scrolls.
+fn rest_at(moment: Tick) {
+  @now = moment
+  @is_playing = false
+  if @is_over { story.close() }
+}
+
+// A move of her own, which pauses playback.
+pub fn move_and_save(moment: Tick) {
+  rest_at(moment)
   saving.move_to(shift.night.number, @now)
 }
 
-fn stop_at(moment: Tick) {
-  @now = moment
-  @is_playing = false
-  if @is_over { hindsight.close() }
+pub fn pause_and_save() {
+  if @is_playing { move_and_save(@now) }
 }
 
-pub fn pause() {
-  if @is_playing { pause_at(@now) }
-}
+pub fn rewind() { move_and_save(moved(@now, -skip_minutes * ticks_per_minute)) }
 
-// Goes to where the night was left.
-pub fn resume() {
-  hindsight.close()
-  @now = saving.of_night(shift.night.number).left_at()
-  @is_playing = false
+pub fn go_forward() { move_and_save(moved(@now, skip_minutes * ticks_per_minute)) }
+
+// Pauses where the night was left, and saves nothing.
+pub fn return_to_saved_place() {
+  story.close()
+  rest_at(saving.of_night(shift.night.number).left_at())
 }
 
 fn save_played_place() { saving.play_to(shift.night.number, @now, @begun_in_attempt) }
 
-pub fn skip(minutes: Int) {
-  require -night_minutes <= minutes <= night_minutes
-
-  pause_at(moved(@now, minutes * ticks_per_minute))
-}
-
 fn advance(ticks: Int) {
   next = moved(@now, ticks)
-  if @stops_at_alarms and calls.next_stop(shift.crew_calls, @now, next) is some(stop) {
-    interrupt(stop)
-  } else if next == night_ticks {
-    interrupt(next)
-  } else {
+  call = if @stops_at_alarms { calls.next_stop(shift.crew_calls, @now, next) } else { none }
+  if call is none and next < night_ticks {
     @now = next
+    return
   }
-}
 
-// When playback stops by itself, the banner says why, and on a phone that may be out of sight.
-fn interrupt(moment: Tick) {
-  stop_at(moment)
+  // When playback stops by itself, the banner says why, and on a phone that may be out of sight.
+  rest_at(call else next)
   save_played_place()
   Window.scroll_into_view("notice")
 }

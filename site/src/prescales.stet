@@ -2,6 +2,7 @@
 // show its changes on the trace.
 import ./flags { row_count }
 import ./left_on
+import ./plan { Change }
 import ./playback
 import ./shift
 import ./trace { across }
@@ -19,7 +20,7 @@ pub view PrescalePicker(trigger: Trigger) {
           aria-label="{trigger.label}: keep 1 in {prescale}"
           aria-pressed={prescale == @in_force}
           disabled={playback.is_over}
-          on.click={shift.set_prescale(trigger, prescale)}
+          on.click={shift.set(Change { at: playback.now, trigger, prescale })}
         >
           "{prescale}"
         </button>

@@ -2,15 +2,17 @@
 import icons { Icon }
 import ./clock { exact_time }
 import ./hindsight
-import ./playback
+import ./navigation
 import ./rare { possible_fates }
+import ./shift
+import ./story
 import ./trace { across }
 
 pub view RareKey() {
   <ul>
     for fate in possible_fates {
       <li class="tint-{fate.name}">
-        if playback.is_revealed { "{hindsight.mine.count(it => it.fate == fate)}" } else { "?" }
+        if shift.is_revealed { "{hindsight.mine.count(it => it.fate == fate)}" } else { "?" }
         " {fate.name}"
       </li>
     }
@@ -18,7 +20,7 @@ pub view RareKey() {
 }
 
 pub view RareMarks() {
-  if not playback.is_revealed {
+  if not shift.is_revealed {
     <p class="sealed">
       <Icon name={icons.lock}/>"Hidden until 06:00. On a real shift, you'd never find out."
     </p>
@@ -29,9 +31,9 @@ pub view RareMarks() {
       class="plain mark tint-{sighting.fate.name}"
       style.left="{across(sighting.at)}%"
       aria-label={label}
-      aria-pressed={hindsight.chosen?.at == sighting.at}
+      aria-pressed={story.sighting?.at == sighting.at}
       data-tip={label}
-      on.click={hindsight.jump_to(sighting.at)}
+      on.click={navigation.go_to_event(sighting.at)}
     ></button>
   }
 }

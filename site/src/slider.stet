@@ -20,12 +20,12 @@ pub view Slider() {
   }
 
   fn slide_to(minute: Minute) {
-    if edit @finger is some(finger) { finger.minute = minute } else { pause_at(minute) }
+    if edit @finger is some(finger) { finger.minute = minute } else { move_to(minute) }
   }
 
   // Once a finger scrolls, its pointer is canceled and never gets here.
   fn lift() {
-    if @finger is some(Finger { may_tap: true, minute: some(minute) }) { pause_at(minute) }
+    if @finger is some(Finger { may_tap: true, minute: some(minute) }) { move_to(minute) }
   }
 
   <input
@@ -48,4 +48,4 @@ pub view Slider() {
 // A browser lets nothing cancel a touch that lands while the page is still gliding.
 fn stops_a_scroll(touch: EventHandle) -> Bool { browser.event_of(touch)?.cancelable == false }
 
-fn pause_at(minute: Minute) { playback.pause_at(minute * ticks_per_minute) }
+fn move_to(minute: Minute) { playback.move_and_save(minute * ticks_per_minute) }

@@ -23,7 +23,7 @@ pub view Trace(gauge: Gauge, label: Str, full_scale: Int) {
   >
     <g transform="matrix(1 0 0 -1 0 {full_scale})">
       <polyline class="untouched" points={@ghost}/>
-      if playback.is_revealed { <polyline class="ahead" points={@whole_night}/> }
+      if shift.is_revealed { <polyline class="ahead" points={@whole_night}/> }
       if playback.minute > 0 {
         <polygon class="wash" points="1,0 {@line} {playback.minute},0"/>
         <polyline class="glow" points={@line}/>

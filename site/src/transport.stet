@@ -1,16 +1,20 @@
 // The clock, and the buttons that move it.
 import icons { Icon }
 import ./clock { exact_time, night_ticks }
-import ./playback { Speed }
+import ./playback { Speed, skip_minutes }
 
 pub view Transport() {
   <section class="panel transport" aria-label="Playback">
     <div class="controls">
       <p id="clock" role="timer" data-tick={playback.now}>{exact_time(playback.now)}</p>
-      <Jump label="Back to 22:00" disabled={playback.now == 0} on.click={playback.pause_at(0)}>
+      <Jump label="Back to 22:00" disabled={playback.now == 0} on.click={playback.move_and_save(0)}>
         <Icon name={icons.skip_back}/>
       </Jump>
-      <Jump label="Rewind 10 minutes" disabled={playback.now == 0} on.click={playback.skip(-10)}>
+      <Jump
+        label="Rewind {skip_minutes} minutes"
+        disabled={playback.now == 0}
+        on.click={playback.rewind()}
+      >
         <Icon name={icons.rewind}/>
       </Jump>
       <button id="play" class="primary" disabled={playback.is_over} on.click={playback.toggle()}>
@@ -20,7 +24,7 @@ pub view Transport() {
       <Jump
         label="Run to the end of the shift"
         disabled={playback.is_over}
-        on.click={playback.pause_at(night_ticks)}
+        on.click={playback.move_and_save(night_ticks)}
       >
         <Icon name={icons.skip_forward}/>
       </Jump>
@@ -39,6 +43,6 @@ pub view Transport() {
   </section>
 }
 
-view Jump(label: Literal, children: view(), ...button) {
+view Jump(label: Str, children: view(), ...button) {
   <button class="ghost icon" aria-label={label} data-tip={label} ...>children()</button>
 }

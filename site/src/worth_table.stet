@@ -3,6 +3,7 @@ import fields
 import extra/data_table { Query }
 import ./clock { Tick, exact_time }
 import ./hindsight
+import ./navigation
 import ./plan { Change }
 import ./shift
 import ./wording { tenths }
@@ -83,7 +84,9 @@ view Changes() {
       if Measure.from_name(field) is some(measure) {
         <Amount measure={measure} position={row.position}/>
       } else {
-        <button class="link row-link" on.click={hindsight.revisit(row.at)}>{row.change}</button>
+        <button class="link row-link" on.click={navigation.leave_debrief_for_moment(row.at)}>
+          {row.change}
+        </button>
       }
     }
   </data_table.Table>
