@@ -10,10 +10,11 @@ import widgets/shortcuts
 import widgets/tooltips
 import ./debrief { Debrief }
 import ./event_display { EventDisplay }
+import ./goal_panel { GoalPanel }
 import ./guide { Guide }
 import ./keys
 import ./lanes { Lanes }
-import ./ledger { Goals, Ledger }
+import ./ledger { Ledger }
 import ./load_meter { LoadMeter }
 import ./logbook { Calls, Changes }
 import ./masthead { Masthead }
@@ -55,7 +56,7 @@ view Page() {
     <div class="desk"><Transport/><Notice/><LoadMeter/></div>
     <div class="wall">
       <Lanes/>
-      <aside><EventDisplay/><Goals/><Ledger/></aside>
+      <aside><EventDisplay/><GoalPanel/><Ledger/></aside>
     </div>
     if shift.is_revealed { <Debrief/> }
     <div class="logs"><Calls/><Changes/></div>
