@@ -1,9 +1,10 @@
-// Where each goal is heading, if the prescales at the playhead are held until 06:00.
+// Where each goal is heading, if the prescales at the playhead are held until 06:00. The
+// forecasts are the score that she would then have, and a goal is on course if that meets it.
 must not panic
 
 import ./clock { Tick, moved, night_ticks, ticks_per_minute }
 import ./detector { Detector }
-import ./goals
+import ./goals { Goal, Score, Verdict }
 import ./history { from_dusk, later_choices_do_not_matter }
 import ./night { Night }
 import ./physics
@@ -11,39 +12,9 @@ import ./plan { Plan, agree_before }
 import ./rare
 import ./replay { Replay }
 
-// Dead time and physics kept are in tenths of a minute and of a point, as they're shown.
-pub data Forecast { figure: Int, is_on_course: Bool }
-pub data Forecasts { dead: Forecast, soft: Forecast, physics: Forecast }
-
-fn of_dawn(dawn: Detector) -> Forecasts {
-  claim result.dead.figure == goals.dead_tenths(dawn.dead_ticks)
-  claim result.soft.figure == dawn.calibration()
-  claim result.physics.figure == physics.kept(dawn)
-
-  // A mark never contradicts the rounded figure beside it.
-  claim result.dead.is_on_course == (result.dead.figure <= 240)
-  claim result.soft.is_on_course == (result.soft.figure >= 10_500)
-  claim result.physics.is_on_course == (result.physics.figure >= 880)
-
-  Forecasts {
-    dead: Forecast {
-      figure: goals.dead_tenths(dawn.dead_ticks),
-      is_on_course: goals.dead_time(dawn, is_over: true) == :met,
-    },
-    soft: Forecast {
-      figure: dawn.calibration(),
-      is_on_course: goals.calibration(dawn, is_over: true) == :met,
-    },
-    physics: Forecast {
-      figure: physics.kept(dawn),
-      is_on_course: goals.physics_kept(dawn, is_over: true) == :met,
-    },
-  }
-}
-
 // The forecasts at a moment. This is the definition, and the rules below are proved of it.
-spec fn told_at(night: Night, plan: Plan, now: Tick) -> Forecasts {
-  of_dawn(from_dusk(night, plan.held_from(now), night_ticks))
+spec fn told_at(night: Night, plan: Plan, now: Tick) -> Score {
+  goals.score(from_dusk(night, plan.held_from(now), night_ticks))
 }
 
 // This much of the night takes a small part of a frame to run.
@@ -79,14 +50,14 @@ pub fn Projection.advance(edit self) {
 }
 
 // This is the only way to read forecasts, so none can be shown where it isn't true.
-pub fn Projection.forecasts_for(self, night: Night, plan: Plan, now: Tick) -> Forecasts? {
+pub fn Projection.forecasts_for(self, night: Night, plan: Plan, now: Tick) -> Score? {
   claim if result is some(told) { told == told_at(night, plan, now) }
   claim if @is_done() and @night == night and @held == plan.held_from(now) { result is not none }
   claim rare.of_night never called
   claim terminates
 
   if not @is_done() or @held != plan.held_from(now) or @night != night { return none }
-  of_dawn(@detector)
+  goals.score(@detector)
 }
 
 // Whatever she changes or takes back after a moment, that moment's forecasts stay as they were.
@@ -104,23 +75,23 @@ pub proof fn forecasts_come_true(replay: Replay, now: Tick) {
 
   spec told = told_at(replay.night, replay.plan, now)
   spec dawn = replay.at(night_ticks)
-  claim told.dead.figure == goals.dead_tenths(dawn.dead_ticks)
-  claim told.soft.figure == dawn.calibration() and told.physics.figure == physics.kept(dawn)
-  claim goals.dead_time(dawn, true) == foretold(told.dead)
-  claim goals.calibration(dawn, true) == foretold(told.soft)
-  claim goals.physics_kept(dawn, true) == foretold(told.physics)
+  claim told.dead_time == goals.dead_tenths(dawn.dead_ticks)
+  claim told.calibration == dawn.calibration() and told.physics_kept == physics.kept(dawn)
+  claim every goal: Goal {
+    goals.score(dawn).verdict(goal, true) == foretold(told, goal)
+  }
 }
 
-spec fn foretold(forecast: Forecast) -> goals.Verdict {
-  if forecast.is_on_course { :met } else { :missed }
+spec fn foretold(told: Score, goal: Goal) -> Verdict {
+  if told.meets(goal) { :met } else { :missed }
 }
 
 // She's never told that a goal she has missed is on course, or that one she has met is off course.
 pub proof fn no_verdict_is_contradicted(replay: Replay, now: Tick) {
   spec told = told_at(replay.night, replay.plan, now)
-  spec so_far = replay.at(now)
-  claim if goals.dead_time(so_far, false) == :missed { not told.dead.is_on_course }
-  claim if goals.calibration(so_far, false) == :met { told.soft.is_on_course }
+  spec so_far = goals.score(replay.at(now))
+  claim if so_far.verdict(:dead_time, false) == :missed { not told.meets(:dead_time) }
+  claim if so_far.verdict(:calibration, false) == :met { told.meets(:calibration) }
 
   later_choices_do_not_matter(replay.night, replay.plan, replay.plan.held_from(now), now)
   history.totals_only_grow(replay.night, replay.plan.held_from(now), now, night_ticks)

@@ -22,7 +22,7 @@ test "on every night, the forecasts are the plain model's 06:00 with only the ch
     }
 
     found = projection.forecasts_for(night, plan, now) else panic("there are no forecasts")
-    expect [found.dead, found.soft, found.physics].map(it => (it.figure, it.is_on_course))
+    expect Goal.all.map(goal => (found.figure(goal), found.meets(goal)))
       == model.goals_at_dawn(night, changes.filter(it => it.at <= now))
   }
 }

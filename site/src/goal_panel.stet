@@ -1,53 +1,51 @@
 // How the shift's goals stand, and where they're heading.
-import ./goals { Verdict, calibration_wanted, dead_minutes_allowed, physics_wanted }
+import ./goals { Goal, Score, calibration_wanted, dead_minutes_allowed, physics_wanted }
 import ./outlook
 import ./physics
 import ./playback
 import ./wording { tenths }
 
 pub view GoalPanel() {
-  live dead = goals.dead_tenths(playback.detector.dead_ticks)
-  live soft = playback.detector.calibration()
-  live kept = physics.kept(playback.detector)
+  live so_far = goals.score(playback.detector)
 
   <section id="goals" class="panel">
     <header>
       <h2>"Goals by 06:00"</h2>
       if not playback.is_over { <small>"Forecasts hold these prescales"</small> }
     </header>
-    <Goal
-      label="Limit dead time"
-      tint="dead"
-      fill={F64(@dead) / 10.0 / F64(dead_minutes_allowed)}
-      verdict={goals.dead_time(playback.detector, playback.is_over)}
-      at_dawn={outlook.forecasts.map(it => "{tenths(it.dead.figure)} min")}
-      is_on_course={outlook.forecasts?.dead.is_on_course}
-    >
-      "{tenths(@dead)} / {dead_minutes_allowed} min"
-    </Goal>
-    <Goal
-      label="Record Soft events"
-      tint="soft"
-      fill={F64(@soft) / F64(calibration_wanted)}
-      verdict={goals.calibration(playback.detector, playback.is_over)}
-      at_dawn={outlook.forecasts?.soft.figure.with_commas()}
-      is_on_course={outlook.forecasts?.soft.is_on_course}
-    >
-      "{@soft.with_commas()} / {calibration_wanted.with_commas()}"
-    </Goal>
-    <Goal
-      label="Physics kept"
-      tint="physics"
-      fill={F64(@kept) / F64(physics_wanted)}
-      verdict={goals.physics_kept(playback.detector, playback.is_over)}
-      at_dawn={outlook.forecasts.map(it => "{tenths(it.physics.figure)}%")}
-      is_on_course={outlook.forecasts?.physics.is_on_course}
-    >
-      "{tenths(@kept)}% / {tenths(physics_wanted)}%"
-    </Goal>
+    for goal in Goal.all { <GoalRow goal={goal} so_far={@so_far}/> }
     // The shares lie just under a forecast, and mustn't be taken for part of it.
     <div class="so-far"><small>"So far"</small><Shares/></div>
   </section>
+}
+
+view GoalRow(goal: Goal, so_far: Score) {
+  live figure = so_far.figure(goal)
+  live verdict = so_far.verdict(goal, playback.is_over)
+
+  <div class="goal tint-{tint(goal)}">
+    <span>
+      {label(goal)} if @verdict != :open {
+        <em class="verdict {@verdict.name}">{@verdict.name}</em>
+      }
+    </span>
+    <span class="figure">{against_target(goal, @figure)}</span>
+    <div class="bar">
+      <span style.width="{(100.0 * min(fill(goal, @figure), 1.0)).round_to(1)}%"></span>
+    </div>
+    if not playback.is_over { <Forecast goal={goal} told={outlook.forecasts}/> }
+  </div>
+}
+
+view Forecast(goal: Goal, told: Score?) {
+  <p class="forecast" class.on-course={told?.meets(goal) == true} class.pending={told is none}>
+    "Forecast for 06:00: " <b>{told.map(it => with_unit(goal, it.figure(goal))) else "…"}</b> " "
+    if told is some(at_dawn) {
+      <span class="course">
+        if at_dawn.meets(goal) { "on course" } else { "off course" }
+      </span>
+    }
+  </p>
 }
 
 view Shares() {
@@ -60,30 +58,39 @@ view Shares() {
   </ul>
 }
 
-view Goal(
-  label: Str,
-  tint: Literal,
-  fill: F64,
-  verdict: Verdict,
-  at_dawn: Text?,
-  is_on_course: Bool?,
-  children: view(),
-) {
-  <div class="goal tint-{tint}">
-    <span>
-      {label} if verdict != :open { <em class="verdict {verdict.name}">{verdict.name}</em> }
-    </span>
-    <span class="figure">children()</span>
-    <div class="bar"><span style.width="{(100.0 * min(fill, 1.0)).round_to(1)}%"></span></div>
-    if not playback.is_over {
-      <p class="forecast" class.on-course={is_on_course == true} class.pending={at_dawn is none}>
-        "Forecast for 06:00: " <b>{at_dawn else "…"}</b> " "
-        if is_on_course is some(is_on) {
-          <span class="course">
-            if is_on { "on course" } else { "off course" }
-          </span>
-        }
-      </p>
-    }
-  </div>
+table label(goal: Goal) -> Str {
+  :dead_time    => "Limit dead time"
+  :calibration  => "Record Soft events"
+  :physics_kept => "Physics kept"
+}
+
+table tint(goal: Goal) -> Literal {
+  :dead_time    => "dead"
+  :calibration  => "soft"
+  :physics_kept => "physics"
+}
+
+fn with_unit(goal: Goal, figure: Int) -> Text {
+  match goal {
+    :dead_time => "{tenths(figure)} min"
+    :calibration => figure.with_commas()
+    :physics_kept => "{tenths(figure)}%"
+  }
+}
+
+fn against_target(goal: Goal, figure: Int) -> Text {
+  match goal {
+    :dead_time => "{tenths(figure)} / {dead_minutes_allowed} min"
+    :calibration => "{figure.with_commas()} / {calibration_wanted.with_commas()}"
+    :physics_kept => "{tenths(figure)}% / {tenths(physics_wanted)}%"
+  }
+}
+
+// How much of a goal's bar a figure fills, where 1.0 is its target.
+fn fill(goal: Goal, figure: Int) -> F64 {
+  match goal {
+    :dead_time => F64(figure) / 10.0 / F64(dead_minutes_allowed)
+    :calibration => F64(figure) / F64(calibration_wanted)
+    :physics_kept => F64(figure) / F64(physics_wanted)
+  }
 }

@@ -35,9 +35,9 @@ test "on every night, care meets all three goals and records more rare events, a
   night = Night(each(1..=night_count))
   (careful, untouched) = (Replay(night, careful_plan(night)), Replay(night, Plan()))
   for (replay, verdict) in [(careful, Verdict.met), (untouched, Verdict.missed)] {
-    expect dead_time(replay.at(night_ticks), true) == verdict
-    expect calibration(replay.at(night_ticks), true) == verdict
-    expect physics_kept(replay.at(night_ticks), true) == verdict
+    for goal in Goal.all {
+      expect score(replay.at(night_ticks)).verdict(goal, true) == verdict
+    }
   }
 
   expect rare_recorded(careful) > rare_recorded(untouched)

@@ -1,14 +1,15 @@
 // The forecasts for the moment at the playhead.
 must not panic
 
-import ./forecast { Forecasts, Projection }
+import ./forecast { Projection }
+import ./goals { Score }
 import ./playback
 import ./shift
 
 var projection = Projection(shift.replay, playback.now)
 
 // There are none for a moment after playback has passed a change.
-pub live forecasts: Forecasts? = @projection.forecasts_for(shift.night, shift.plan, playback.now)
+pub live forecasts: Score? = @projection.forecasts_for(shift.night, shift.plan, playback.now)
 
 task project {
   restart on shift.night.number, shift.plan.held_from(playback.now)

@@ -2,22 +2,17 @@
 must not panic
 
 import ./clock { night_ticks }
-import ./goals
-import ./physics
+import ./goals { Score }
 import ./plan { Change, is_gone, others_stay }
 import ./rare
 import ./replay { Replay }
 
-// A shift's result, or the difference between two. Physics kept and dead time are in tenths of a
-// point and of a minute, as they're shown, so that a difference is exactly what she would see.
-pub data Figures { physics: Int, dead: Int, soft: Int, rare: Int }
+// A shift's score and its rare events recorded, or the difference between two shifts'.
+pub data Figures { score: Score, rare: Int }
 
 fn at_dawn(replay: Replay) -> Figures {
-  detector = replay.at(night_ticks)
   Figures {
-    physics: physics.kept(detector),
-    dead: goals.dead_tenths(detector.dead_ticks),
-    soft: detector.calibration(),
+    score: goals.score(replay.at(night_ticks)),
     rare: rare.sightings(replay).count(seen => seen.fate == :recorded),
   }
 }
@@ -35,9 +30,9 @@ fn without(take replay: Replay, change: Change) -> Replay {
 // Whether taking a change back moves each figure at 06:00 by exactly the opposite of a worth.
 spec fn is_true(worth: Figures, replay: Replay, change: Change) -> Bool {
   (before, after) = (at_dawn(replay), at_dawn(without(replay, change)))
-  after.physics - before.physics == -worth.physics
-    and after.dead - before.dead == -worth.dead
-    and after.soft - before.soft == -worth.soft
+  after.score.physics_kept - before.score.physics_kept == -worth.score.physics_kept
+    and after.score.dead_time - before.score.dead_time == -worth.score.dead_time
+    and after.score.calibration - before.score.calibration == -worth.score.calibration
     and after.rare - before.rare == -worth.rare
 }
 
@@ -47,9 +42,11 @@ fn of_change(replay: Replay, change: Change) -> Figures {
 
   (now, otherwise) = (at_dawn(replay), at_dawn(without(replay, change)))
   Figures {
-    physics: now.physics - otherwise.physics,
-    dead: now.dead - otherwise.dead,
-    soft: now.soft - otherwise.soft,
+    score: Score {
+      dead_time: now.score.dead_time - otherwise.score.dead_time,
+      calibration: now.score.calibration - otherwise.score.calibration,
+      physics_kept: now.score.physics_kept - otherwise.score.physics_kept,
+    },
     rare: now.rare - otherwise.rare,
   }
 }
@@ -81,29 +78,30 @@ pub fn Appraisal.worths_for(self, current: Replay) -> List<Figures> {
 
 // The position of the first worth that gained the most physics, if any gained some.
 pub fn most_gained(worths: [Figures]) -> Size? {
-  claim (result is none) == every worth in worths { worth.physics <= 0 }
+  claim (result is none) == every worth in worths { worth.score.physics_kept <= 0 }
   claim if result is some(best) {
     best < worths.size and every i, worth in worths {
-      worth.physics < worths[best].physics or (worth.physics == worths[best].physics and best <= i)
+      worth.score.physics_kept < worths[best].score.physics_kept
+        or (worth.score.physics_kept == worths[best].score.physics_kept and best <= i)
     }
   }
 
-  most = try worths.max_by(worth => worth.physics)
-  if most.physics <= 0 { return none }
-  worths.find_where(worth => worth.physics == most.physics)
+  most = try worths.max_by(worth => worth.score.physics_kept)
+  if most.score.physics_kept <= 0 { return none }
+  worths.find_where(worth => worth.score.physics_kept == most.score.physics_kept)
 }
 
 // The position of the first worth that cost the most physics, if any cost some.
 pub fn most_lost(worths: [Figures]) -> Size? {
-  claim (result is none) == every worth in worths { worth.physics >= 0 }
+  claim (result is none) == every worth in worths { worth.score.physics_kept >= 0 }
   claim if result is some(worst) {
     worst < worths.size and every i, worth in worths {
-      worth.physics > worths[worst].physics
-        or (worth.physics == worths[worst].physics and worst <= i)
+      worth.score.physics_kept > worths[worst].score.physics_kept
+        or (worth.score.physics_kept == worths[worst].score.physics_kept and worst <= i)
     }
   }
 
-  least = try worths.min_by(worth => worth.physics)
-  if least.physics >= 0 { return none }
-  worths.find_where(worth => worth.physics == least.physics)
+  least = try worths.min_by(worth => worth.score.physics_kept)
+  if least.score.physics_kept >= 0 { return none }
+  worths.find_where(worth => worth.score.physics_kept == least.score.physics_kept)
 }

@@ -20,7 +20,10 @@ fn worths_of(changes: [Change], night: Int = 1) -> List<Figures> {
 }
 
 fn figures(kept: Int, dead: Int, soft: Int, recorded: Int) -> Figures {
-  Figures { physics: kept, dead, soft, rare: recorded }
+  Figures {
+    score: Score { physics_kept: kept, dead_time: dead, calibration: soft },
+    rare: recorded,
+  }
 }
 
 test "the worths are the owner's" {

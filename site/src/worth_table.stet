@@ -22,18 +22,18 @@ fn describe(change: Change) -> Text {
   "{change.trigger.label} 1 in {change.prescale} at {exact_time(change.at)}"
 }
 
-table Measure | label: Str              | is_in_tenths: Bool {
-  physics     | "Physics kept (points)" | true
-  dead        | "Dead time (min)"       | true
-  soft        | "Soft events"           | false
-  rare        | "Rare events recorded"  | false
+table Measure  | label: Str              | is_in_tenths: Bool {
+  physics_kept | "Physics kept (points)" | true
+  dead_time    | "Dead time (min)"       | true
+  calibration  | "Soft events"           | false
+  rare         | "Rare events recorded"  | false
 }
 
 fn Measure.amount(self, worth: Figures) -> Int {
   match self {
-    :physics => worth.physics
-    :dead => worth.dead
-    :soft => worth.soft
+    :physics_kept => worth.score.physics_kept
+    :dead_time => worth.score.dead_time
+    :calibration => worth.score.calibration
     :rare => worth.rare
   }
 }
@@ -98,7 +98,7 @@ view Amount(measure: Measure, position: Int) {
 
   if @amount is some(amount) {
     digits = if measure.is_in_tenths { tenths(amount) } else { amount.with_commas() }
-    is_gain = if measure == :dead { amount < 0 } else { amount > 0 }
+    is_gain = if measure == :dead_time { amount < 0 } else { amount > 0 }
     is_loss = amount != 0 and not is_gain
     <span class="amount" class.gain={is_gain} class.loss={is_loss}>
       if amount > 0 { "+{digits} " } else { "{digits.replace("-", "−")} " }
