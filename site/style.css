@@ -12,6 +12,7 @@
   --well: #131d2a;
   --rule: #17212e;
   --dim: #8596ab;
+  --prose: #b3c2d4;
   --bright: #e2edf8;
   --good: #4fe3a1;
   --wary: #ffc857;
@@ -47,6 +48,10 @@ body { background: var(--room); color: var(--bright) }
 .tint-buffer { --tint: #bcd6ee }
 .tint-dead { --tint: var(--bad) }
 .tint-physics { --tint: var(--bright) }
+.tint-recorded { --tint: var(--good) }
+.tint-rejected { --tint: var(--dim) }
+.tint-skipped { --tint: var(--wary) }
+.tint-lost { --tint: var(--bad) }
 
 /* A row of buttons, of which one is lit. */
 .choices { display: flex; gap: 2px }
@@ -73,7 +78,3 @@ body { background: var(--room); color: var(--bright) }
 @media (pointer: coarse) {
   .choices button { min-height: 2.25rem }
 }
-.tint-recorded { --tint: var(--good) }
-.tint-rejected { --tint: var(--dim) }
-.tint-skipped { --tint: var(--wary) }
-.tint-lost { --tint: var(--bad) }

@@ -25,6 +25,9 @@ pub fn Call.stops_playback(self) -> Bool {
 // This is when the beam has lost a quarter of its brightness, which is before any night's mishaps.
 const fading_minute = 87
 
+// It takes the crew this long to notice a mishap. The guide says so in words.
+const alarm_delay_minutes = 1
+
 // A night's calls, in order. The first is at the start of the shift.
 pub fn of_night(night: Night, plan: Plan) -> List<Call> {
   var calls: List<Call> = [
@@ -42,7 +45,7 @@ pub fn of_night(night: Night, plan: Plan) -> List<Call> {
   ]
 
   for mishap in night.mishaps {
-    calls.push(alarm(mishap.fault, (mishap.from + 1) * ticks_per_minute))
+    calls.push(alarm(mishap.fault, (mishap.from + alarm_delay_minutes) * ticks_per_minute))
     calls.push(all_clear(mishap, plan))
   }
 

@@ -4,10 +4,10 @@ import ./detector { buffer_size }
 import ./hindsight
 import ./night { Crossing }
 import ./playback
-import ./rare
 import ./shift
 import ./sketch { Stroke, calorimeter_edge, outer_edge, tracker_edge }
 import ./triggers { Trigger }
+import ./wording { buffer_contents }
 
 // Any more than this would be a flicker.
 const pictures_a_second = 3
@@ -81,7 +81,7 @@ view CrossSection(strokes: [Stroke], ...svg) {
 }
 
 view Buffer(waiting: [Crossing]) {
-  live contents = if waiting.is_empty() { "nothing" } else { rare.describe(waiting) }
+  live contents = if waiting.is_empty() { "nothing" } else { buffer_contents(waiting) }
 
   <div
     class="buffer"

@@ -1,7 +1,7 @@
 // The figures on the dashboard, worked out from a replay.
 must not panic
 
-import ./clock { Tick, night_minutes, ticks_per_minute }
+import ./clock { night_minutes, ticks_per_minute }
 import ./detector { Detector, buffer_size }
 import ./night { brightness }
 import ./replay { Replay }
@@ -45,6 +45,6 @@ fn busiest_minute(checkpoints: [Detector], trigger: Trigger) -> Int {
   most
 }
 
-pub fn percent(part: Int, whole: Int) -> F64 {
+fn percent(part: Int, whole: Int) -> F64 {
   if whole == 0 { 0.0 } else { 100.0 * F64(part) / F64(whole) }
 }

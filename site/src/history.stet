@@ -2,7 +2,7 @@
 // of it. It has no notion of frames, speed, pausing or rewinding.
 import ./clock { Tick, night_ticks }
 import ./detector { Detector, reads_out_at }
-import ./night { Crossing, Night }
+import ./night { Night }
 import ./plan { Plan, agree_before }
 import ./triggers { Prescale, is_kept }
 

@@ -6,6 +6,6 @@ section:has(.reminder) { border-color: var(--wary) }
 h2 { margin: 0 0 0.125rem; font-size: 0.9375rem }
 .alarm h2 { color: var(--bad) }
 time { margin-right: 0.25rem; color: var(--dim); font: 0.8125rem var(--mono) }
-p { margin: 0; color: #b3c2d4; font-size: 0.8125rem; line-height: 1.4 }
+p { margin: 0; color: var(--prose); font-size: 0.8125rem; line-height: 1.4 }
 .reminder p { color: var(--wary) }
 .story h2 { color: var(--tint) }

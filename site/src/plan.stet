@@ -142,11 +142,6 @@ pub fn Plan.set(edit self, change: Change) {
   claim holds_until_next(change, old self, self)
   claim others_stay(change, old self, self)
   claim agree_before(self, old self, change.at)
-  claim every other: Trigger {
-    every at: Tick {
-      other == change.trigger or @prescale(other, at) == old @prescale(other, at)
-    }
-  }
 
   // Choosing what's already in force neither adds a change nor erases one.
   claim if old @prescale(change.trigger, change.at) == change.prescale { self == old self }

@@ -10,6 +10,7 @@ import ./night { Crossing, Night, brightness }
 import ./replay { Replay }
 import ./tally { Fate }
 import ./triggers { Prescale, Trigger }
+import ./wording { buffer_contents }
 
 pub table Species | label: Str       | trigger: Trigger | nightly: Int {
   thistle         | "Heavy Thistle"  | :jet             | 6
@@ -148,19 +149,7 @@ pub fn Sighting.reason(self) -> Text {
   free_slots = (buffer_size - @waiting.size).with_noun("free slot", "free slots")
   match @fate {
     :skipped => "Your prescale kept only 1 in {@prescale} {@species.trigger.label} events."
-    :lost => "The buffer was full: {describe(@waiting)}."
+    :lost => "The buffer was full: {buffer_contents(@waiting)}."
     else => "It passed the prescale and found {free_slots}."
   }
-}
-
-// What's in a buffer, commonest first, such as "9 noise, 2 Jet, 1 Soft".
-pub fn describe(waiting: [Crossing]) -> Text {
-  var counts = Map<Text, Int>()
-  for crossing in waiting {
-    kind = if crossing is :collision(trigger) { trigger.label } else { "noise" }
-    counts.get_or_insert(kind, 0) += 1
-  }
-
-  kinds = counts.map((kind, count) => (count, kind)).sorted_by(((count, _)) => -count)
-  kinds.map(((count, kind)) => "{count} {kind}").join(", ")
 }

@@ -2,8 +2,6 @@ import ./model
 import ./night { night_count }
 import ./plan { Change, Plan }
 
-expect describe([:collision(:jet), :false_alarm(:jet), :false_alarm(:jet)]) == "2 noise, 1 Jet"
-
 test "every night has 40 rare events, each a real collision, minutes apart" {
   night = Night(each(1..=night_count))
   events = of_night(night)

@@ -1,5 +1,5 @@
 #worths { display: grid; grid-template-columns: minmax(0, 1fr); gap: 0.5rem }
-p { margin: 0; color: #b3c2d4; font-size: 0.8125rem }
+p { margin: 0; color: var(--prose); font-size: 0.8125rem }
 
 /* This keeps its height while the figures fill in, so that the table doesn't move. */
 .extremes { min-height: 2lh; margin: 0; padding: 0; list-style: none }
