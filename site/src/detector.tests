@@ -1,11 +1,7 @@
+import ./rigs { fed }
+
 const jet = Crossing.collision(:jet)
 const noise = Crossing.false_alarm(:photon)
-
-fn fed(crossings: [Crossing], prescale: Prescale = 1, readout_rate: Int = 1) -> Detector {
-  var detector = Detector()
-  for crossing in crossings { detector = detector.ticked(crossing, prescale, readout_rate) }
-  detector
-}
 
 test "an empty crossing isn't an event, and a dull one is rejected" {
   expect fed([:empty, :dull, :empty, jet]).tally == Tally { recorded: 1, rejected: 1 }

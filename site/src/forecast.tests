@@ -22,8 +22,14 @@ test "on every night, the forecasts are the plain model's 06:00 with only the ch
     }
 
     found = projection.forecasts_for(night, plan, now) else panic("there are no forecasts")
-    expect Goal.all.map(goal => (found.figure(goal), found.meets(goal)))
-      == model.goals_at_dawn(night, changes.filter(it => it.at <= now))
+    modeled = model.goals_at_dawn(night, changes.filter(it => it.at <= now))
+    for (goal, expected) in [
+      (Goal.dead_time, modeled.dead_time),
+      (Goal.calibration, modeled.calibration),
+      (Goal.physics_kept, modeled.physics_kept),
+    ] {
+      expect found.figure(goal) == expected.figure and found.meets(goal) == expected.is_met
+    }
   }
 }
 

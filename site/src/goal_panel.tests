@@ -4,7 +4,6 @@ import ./model
 import ./night { Night }
 import ./plan { Change }
 import ./screen { go_to_minute, open_with, style_number, text_of }
-import ./tally { Fate }
 
 with test_tabs
 
@@ -14,15 +13,14 @@ test "each goal's figure and bar are the plain model's, even after a rewind" {
   go_to_minute(tab, 70)
   tab.click("Rewind 10 minutes")
 
-  mine = model.run(Night(1), [Change { at: 0, trigger: :soft, prescale: 5 }], 36_000)
-  tenths = mine.count(it => it.waiting == 12).ceil_div(60)
-  soft = mine.count(it => it.crossing == :collision(:soft) and it.fate == Fate.recorded)
-  expect style_number(tab, ".tint-dead .bar span") == (F64(tenths) / 2.4).round_to(1)
+  mine =
+    model.standings(model.run(Night(1), [Change { at: 0, trigger: :soft, prescale: 5 }], 36_000))
+  (dead, soft, kept) = (mine.dead_time.figure, mine.calibration.figure, mine.physics_kept.figure)
+  expect style_number(tab, ".tint-dead .bar span") == (F64(dead) / 2.4).round_to(1)
   expect style_number(tab, ".tint-soft .bar span") == (F64(soft) / 105.0).round_to(1)
-  kept = model.shares(mine).sum() / 4
   expect kept > 880 and style_number(tab, ".tint-physics .bar span") == 100.0
   expect tab.texts(css("#goals .figure")) == [
-    "{tenths / 10}.{tenths % 10} / 24 min",
+    "{dead / 10}.{dead % 10} / 24 min",
     "{soft.with_commas()} / 10,500",
     "{kept / 10}.{kept % 10}% / 88.0%",
   ]

@@ -89,12 +89,23 @@ pub fn ticks_left_on(changes: [Change], mishap: Mishap, trigger: Trigger) -> Int
   count
 }
 
-// What the goals show at 06:00, and whether each is met: dead time in tenths of a minute, Soft
-// events, and physics kept in tenths of a point.
-pub fn goals_at_dawn(night: Night, changes: [Change]) -> List<(Int, Bool)> {
-  entries = run(night, changes, 288_000)
+// A goal's figure, and whether a shift that ended with it would meet the goal.
+pub data Standing { figure: Int, is_met: Bool }
+
+// Dead time is in tenths of a minute, and physics kept in tenths of a point.
+pub data Standings { dead_time: Standing, calibration: Standing, physics_kept: Standing }
+
+pub fn standings(entries: [Entry]) -> Standings {
   dead = entries.count(it => it.waiting == 12).ceil_div(60)
   soft = entries.count(it => it.crossing == :collision(:soft) and it.fate == Fate.recorded)
   kept = shares(entries).sum() / 4
-  [(dead, dead <= 240), (soft, soft >= 10_500), (kept, kept >= 880)]
+  Standings {
+    dead_time: Standing { figure: dead, is_met: dead <= 240 },
+    calibration: Standing { figure: soft, is_met: soft >= 10_500 },
+    physics_kept: Standing { figure: kept, is_met: kept >= 880 },
+  }
+}
+
+pub fn goals_at_dawn(night: Night, changes: [Change]) -> Standings {
+  standings(run(night, changes, 288_000))
 }

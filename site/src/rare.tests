@@ -1,6 +1,7 @@
 import ./model
 import ./night { night_count }
-import ./plan { Change, Plan }
+import ./plan { Change }
+import ./rigs { after_making }
 
 test "every night has 40 rare events, each a real collision, minutes apart" {
   night = Night(each(1..=night_count))
@@ -18,10 +19,8 @@ test "each rare event's fate is the one that the plain model gave its tick" {
     Change { at: 0, trigger: :muon, prescale: 2 },
     Change { at: 90_000, trigger: :photon, prescale: 3 },
   ]
-  var replay = Replay(Night(1), Plan())
-  for change in changes { replay.set(change) }
   entries = model.run(Night(1), changes, 288_000)
-  revealed = sightings(replay)
+  revealed = sightings(after_making(changes))
   for seen in revealed {
     expect entries[seen.at].fate == seen.fate and entries[seen.at].waiting == seen.waiting.size
     recorded = entries[..seen.at].filter(it => it.fate == Fate.recorded).map(it => it.crossing)

@@ -1,12 +1,7 @@
 import ./model
+import ./rigs { after_making, replay_of }
 import ./tally { Fate }
 import ./triggers { Prescale, Trigger }
-
-fn replay_of(changes: [Change]) -> Replay {
-  var replay = Replay(Night(1), Plan())
-  for change in changes { replay.set(change) }
-  replay
-}
 
 fn change(at: Tick, trigger: Trigger, prescale: Prescale) -> Change {
   Change { at, trigger, prescale }
@@ -22,7 +17,7 @@ const choices: List<Change> = [
 
 test "a whole night agrees with the plain model" {
   set_time_limit(2m)
-  replay = replay_of(choices)
+  replay = after_making(choices)
   entries = model.run(Night(1), choices, 288_000)
   for moment in [0, 1, 599, 600, 601, 90_007, 200_000, 287_999, 288_000] {
     (detector, past) = (replay.at(moment), entries[..moment])
@@ -37,14 +32,14 @@ test "a whole night agrees with the plain model" {
 
 test "a change in the middle of a minute alters what follows it, and nothing before" {
   set_time_limit(2m)
-  (untouched, changed) = (replay_of([]), replay_of([change(900, :soft, 50)]))
+  (untouched, changed) = (replay_of([]), after_making([change(900, :soft, 50)]))
   expect changed.at(900) == untouched.at(900)
   expect changed.at(1_000).tally.skipped > untouched.at(1_000).tally.skipped
 }
 
 test "taking every change back restores the untouched night" {
   set_time_limit(2m)
-  var replay = replay_of(choices)
+  var replay = after_making(choices)
   for choice in choices { replay.take_back(choice) }
   expect replay == replay_of([])
 }

@@ -2,7 +2,7 @@
 import test_tabs { BrowserTab, css, open_tab, wait }
 import ./clock { exact_time }
 import ./mishaps { Mishap }
-import ./model { Entry }
+import ./model { Entry, Standings, goals_at_dawn }
 import ./night { Night, NightNumber, night_count }
 import ./plan { Change }
 import ./playback { Speed }
@@ -212,10 +212,18 @@ fn expect_next_event(tab: BrowserTab, night: Night, now: Int) {
   }
 }
 
-// The plain model's three figures at 06:00, as the page writes them, and whether each goal is met.
-fn goals_at_dawn(night: Night, changes: [Change]) -> (List<Text>, List<Bool>) {
-  [dead, soft, kept] = model.goals_at_dawn(night, changes) else panic("there aren't three goals")
-  (["{dead.0 / 10}.{dead.0 % 10}", soft.0.with_commas(), percent(kept.0)], [dead.1, soft.1, kept.1])
+// The plain model's figures as the page writes them, from the top of its panel down.
+fn written(goals: Standings) -> List<Text> {
+  dead = goals.dead_time.figure
+  [
+    "{dead / 10}.{dead % 10}",
+    goals.calibration.figure.with_commas(),
+    percent(goals.physics_kept.figure),
+  ]
+}
+
+fn are_met(goals: Standings) -> List<Bool> {
+  [goals.dead_time.is_met, goals.calibration.is_met, goals.physics_kept.is_met]
 }
 
 // The forecasts count her changes so far, and the goals go on to show what all of them come to.
@@ -227,14 +235,14 @@ fn Session.expect_forecasts_and_verdicts(self, tab: BrowserTab, night: Night) {
 
     // Playback may only just have passed a change.
     wait(1ms)
-    expect tab.texts(css(".forecast b")).map(first_word) == told.0
-    expect tab.texts(css(".course")).map(it => it == "on course") == told.1
+    expect tab.texts(css(".forecast b")).map(first_word) == written(told)
+    expect tab.texts(css(".course")).map(it => it == "on course") == are_met(told)
     tab.click("Run to the end of the shift")
   }
 
-  (figures, are_met) = if so_far == @changes { told } else { goals_at_dawn(night, @changes) }
-  expect tab.texts(css("#goals .figure")).map(first_word) == figures
-  expect tab.texts(css(".verdict")).map(it => it == "met") == are_met
+  at_dawn = if so_far == @changes { told } else { goals_at_dawn(night, @changes) }
+  expect tab.texts(css("#goals .figure")).map(first_word) == written(at_dawn)
+  expect tab.texts(css(".verdict")).map(it => it == "met") == are_met(at_dawn)
   expect tab.count(css(".forecast")) == 0
 }
 

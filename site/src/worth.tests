@@ -1,12 +1,8 @@
 import ./cases
 import ./model
 import ./night { Night }
-import ./plan { Plan }
+import ./rigs { replay_of }
 import ./tally { Fate }
-
-fn replay_of(changes: [Change], night: Int = 1) -> Replay {
-  Replay(Night(night), Plan.restored(changes))
-}
 
 fn appraised(replay: Replay) -> Appraisal {
   var appraisal = Appraisal(replay)
@@ -35,14 +31,11 @@ test "the worths are the owner's" {
   expect worths_of(cases.prompt)[1..] == [figures(75, -548, 657, 2), figures(90, 86, -60, 0)]
 }
 
-fn modeled(night: Night, changes: [Change]) -> List<Int> {
+// The plain model's goals at 06:00, and how many rare events it records.
+fn modeled(night: Night, changes: [Change]) -> (model.Standings, Int) {
   entries = model.run(night, changes, 288_000)
-  [
-    model.shares(entries).sum() / 4,
-    entries.count(it => it.waiting == 12).ceil_div(60),
-    entries.count(it => it.crossing == :collision(:soft) and it.fate == Fate.recorded),
-    rare.of_night(night).count(event => entries[event.at].fate == Fate.recorded),
-  ]
+  recorded = rare.of_night(night).count(event => entries[event.at].fate == Fate.recorded)
+  (model.standings(entries), recorded)
 }
 
 test "changes that repeat, share a tick or come at either end are worth what the plain model says" {
@@ -56,10 +49,15 @@ test "changes that repeat, share a tick or come at either end are worth what the
     Change { at: 200_000, trigger: :missing, prescale: 1 },
     Change { at: 288_000, trigger: :muon, prescale: 50 },
   ]
-  now = modeled(Night(number), changes)
+  (now, recorded_now) = modeled(Night(number), changes)
   expect worths_of(changes, night: number) == changes.map(change => {
-    other = modeled(Night(number), changes.filter(it => it != change))
-    figures(now[0] - other[0], now[1] - other[1], now[2] - other[2], now[3] - other[3])
+    (other, recorded_otherwise) = modeled(Night(number), changes.filter(it => it != change))
+    figures(
+      now.physics_kept.figure - other.physics_kept.figure,
+      now.dead_time.figure - other.dead_time.figure,
+      now.calibration.figure - other.calibration.figure,
+      recorded_now - recorded_otherwise,
+    )
   })
 }
 
