@@ -1,6 +1,9 @@
 import test_tabs { BrowserTab, css, open_tab, wait }
 import ./cases { change_at, minute_of }
-import ./screen { click_at, everything_saved, go_to_minute, open_touch_screen, open_with, text_of }
+import ./screen {
+  click_at, in_main, everything_saved, go_to_minute, middle_of, open_touch_screen, open_with,
+  text_of,
+}
 import ./triggers { Trigger }
 
 with test_tabs
@@ -134,11 +137,13 @@ test "a click on a heading, a figure or any other label changes nothing" {
   tab = open_tab("/")
   tab.resize(each(390, 1280), 2400)
   go_to_minute(tab, 30)
-  (before, page) = (everything_saved(tab), tab.bounding_box(css("main")))
+  before = everything_saved(tab)
   labels = "h1, h2, h3, dt, dd, .figure, .legend, .hours, .scale, .sealed, .caption, #clock"
-  for label in tab.bounding_boxes(css(labels)) {
-    (x, y) = (label.x + label.width / 2.0, label.y + label.height / 2.0)
-    click_at(tab, "main", x - page.x, y - page.y)
+
+  // Reaching a label may scroll the page, so they're all found in `main` first.
+  points = tab.bounding_boxes(css(labels)).map(middle_of).map(((x, y)) => in_main(tab, x, y))
+  for (x, y) in points {
+    click_at(tab, "main", x, y)
     expect text_of(tab, "#clock") == "22:30:00" and everything_saved(tab) == before
   }
 }

@@ -3,7 +3,7 @@ import ./cases { minute_of }
 import ./model
 import ./night { night_count }
 import ./plan { Change }
-import ./screen { go_to_minute, open_at, open_with, text_of }
+import ./screen { go_to_minute, open_at, open_with, start_over, text_of }
 
 test "on every night, the forecasts are the plain model's 06:00 with only the changes so far" {
   set_time_limit(2m)
@@ -148,8 +148,7 @@ test "forecasts follow Take back and Start over, from whichever tab" with test_t
   actor = if each(true, false) { tab } else { open_tab("/") }
   actor.click("Take back the Soft change at 03:02:00")
   expect forecasts(tab) == "16.6 min on course | 4,390 off course | 90.3% on course"
-  actor.click("Start over")
-  actor.click("Erase and start over")
+  start_over(actor)
   expect forecasts(tab) == untouched_forecasts
 }
 

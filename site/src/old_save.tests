@@ -1,7 +1,7 @@
 // A save from when the page kept everything under one key.
 import test_tabs { css, open_tab }
 import ./cases
-import ./screen { old_save_of, open_saved, text_of }
+import ./screen { old_save_of, open_saved, start_over, text_of }
 
 with test_tabs
 
@@ -11,8 +11,7 @@ test "an old save takes new work, and nothing that she has erased comes back fro
   tab.click("Take back the Soft change at 22:00:00")
   tab.reload()
   expect text_of(tab, "#clock") == "22:01:00" and tab.count(css(".mark, .flag")) == 41
-  tab.click("Start over")
-  tab.click("Erase and start over")
+  start_over(tab)
   tab.reload()
   expect text_of(tab, "#clock") == "22:00:00" and tab.count(css(".mark, .flag")) == 0
   expect tab.value("Night") == "2" and tab.stored(:local, "shifts") == old_text

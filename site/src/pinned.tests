@@ -8,7 +8,7 @@ import ./clock { night_ticks }
 import ./mishaps { Mishap }
 import ./night { Crossing, Night, NightNumber, night_count }
 import ./rare
-import ./screen { everything_saved, open_saved }
+import ./screen { everything_saved, open_saved, start_over }
 
 // A new night needs a row in each table below.
 expect night_count == 12
@@ -85,8 +85,7 @@ test "the page writes a finished shift in today's form, and nothing else" with t
   set_time_limit(2m)
   tab = open_tab("/")
   tab.type("Night", "Night 7")
-  tab.click("Start over")
-  tab.click("Erase and start over")
+  start_over(tab)
   tab.click("Jet: keep 1 in 3")
   tab.click("Run to the end of the shift")
   expect everything_saved(tab).map((key, text) => "{key} {text}").sorted() == [

@@ -1,5 +1,5 @@
 import test_tabs { BrowserTab, open_tab, wait }
-import ./screen { go_to_minute, text_of }
+import ./screen { go_to_minute, start_over, text_of }
 
 with test_tabs
 
@@ -75,8 +75,7 @@ test "the speed and Pause at alarms last through another night and Start over, b
   tab.click("Pause at alarms")
   tab.type("Night", "Night 2")
   expect choices(tab) == ("15 min/s", false)
-  tab.click("Start over")
-  tab.click("Erase and start over")
+  start_over(tab)
   expect choices(tab) == ("15 min/s", false)
   tab.reload()
   expect tab.value("Night") == "2" and choices(tab) == ("4 min/s", true)

@@ -2,7 +2,7 @@
 // the other's save until it has made its own. To stage that, each window here has a browser to
 // itself, and the test carries the saves across.
 import test_tabs { BrowserTab, css, open_tab, wait }
-import ./screen { everything_saved, go_to_minute, text_of }
+import ./screen { everything_saved, go_to_minute, start_over, text_of }
 
 with test_tabs
 
@@ -60,22 +60,19 @@ test "a window that saves its place as it plays doesn't undo Soft 3 in another" 
 }
 
 // What she does to the first night, and the changes that it should leave.
-table Work   | leaves: Str {
+table Deed   | leaves: Str {
   change     | "Soft keeps 1 in 3"
   take_back  | ""
   reveal     | "Soft keeps 1 in 10"
   start_over | ""
 }
 
-fn Work.do_in(self, tab: BrowserTab) {
+fn Deed.do_in(self, tab: BrowserTab) {
   match self {
     :change => tab.click("Soft: keep 1 in 3")
     :take_back => tab.click("Take back the Soft change at 22:00:00")
     :reveal => tab.click("Run to the end of the shift")
-    :start_over => {
-      tab.click("Start over")
-      tab.press_in("Erase and start over", "enter")
-    }
+    :start_over => start_over(tab, confirms_by_key: true)
   }
 }
 
@@ -97,18 +94,18 @@ fn Watching.do_in(self, tab: BrowserTab) {
 
 test "whatever she does, nothing but work on that night in another window undoes it" {
   set_time_limit(2m)
-  (work, watching, other_night) = (each(Work.all), each(Watching.all), each(1, 2))
+  (deed, watching, other_night) = (each(Deed.all), each(Watching.all), each(1, 2))
   var windows = open_windows(other_night)
-  if work == :start_over { Work.reveal.do_in(windows.hers) }
+  if deed == :start_over { Deed.reveal.do_in(windows.hers) }
   windows.exchange()
 
-  work.do_in(windows.hers)
+  deed.do_in(windows.hers)
   watching.do_in(windows.other)
   windows.exchange()
   sees_dawn = other_night == 1 and watching is :play_to_dawn | :run_to_dawn
-  is_revealed = work == :reveal or (sees_dawn and work != :start_over)
+  is_revealed = deed == :reveal or (sees_dawn and deed != :start_over)
   shown = (changes(windows.hers), windows.hers.is_visible(css("#debrief")))
-  expect shown == ("{work.leaves}", is_revealed)
+  expect shown == ("{deed.leaves}", is_revealed)
   wait(1s)
   windows.exchange()
   reload_on(windows.hers, 1)
@@ -117,15 +114,15 @@ test "whatever she does, nothing but work on that night in another window undoes
 
 test "work on two nights at the same instant is all kept" {
   set_time_limit(2m)
-  work = each(Work.all)
+  deed = each(Deed.all)
   var windows = open_windows(2)
-  work.do_in(windows.hers)
+  deed.do_in(windows.hers)
   windows.other.click("Jet: keep 1 in 5")
-  Work.reveal.do_in(windows.other)
+  Deed.reveal.do_in(windows.other)
   windows.exchange()
   reload_on(windows.hers, 1)
-  expect changes(windows.hers) == work.leaves
-  expect windows.hers.is_visible(css("#debrief")) == (work == :reveal)
+  expect changes(windows.hers) == deed.leaves
+  expect windows.hers.is_visible(css("#debrief")) == (deed == :reveal)
   reload_on(windows.hers, 2)
   expect changes(windows.hers) == "Jet keeps 1 in 5" and windows.hers.is_visible(css("#debrief"))
 }
@@ -135,7 +132,7 @@ test "a window that has been playing since before a Start over neither moves nor
   other.set_frame_rate(4)
   go_to_minute(other, 470)
   other.click("Play")
-  Work.start_over.do_in(hers)
+  Deed.start_over.do_in(hers)
   wait(1100ms)
   hers.reload()
   expect other.is_visible("Pause") and text_of(hers, "#clock") == "22:00:00"

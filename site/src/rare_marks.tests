@@ -1,15 +1,14 @@
 import test_tabs { BoundingBox, BrowserTab, css, open_tab, wait }
 import ./clock { exact_time }
 import ./night { Night }
-import ./screen { click_at, open_at, text_of }
+import ./screen { click_window_at, middle_of, open_at, text_of }
 
 with test_tabs
 
 // Clicks the screen some pixels to the right of a mark's middle, as a mouse would.
 fn click_beside(tab: BrowserTab, mark: BoundingBox, pixels: F64) {
-  page = tab.bounding_box(css("main"))
-  (x, y) = (mark.x + mark.width / 2.0 + pixels, mark.y + mark.height / 2.0)
-  click_at(tab, "main", x - page.x, y - page.y)
+  (x, y) = middle_of(mark)
+  click_window_at(tab, x + pixels, y)
 }
 
 test "a click on the middle of a diamond jumps to that event, and not to the next" {

@@ -1,6 +1,6 @@
 import test_tabs { BrowserTab, css, open_tab, wait }
 import ./night { night_count }
-import ./screen { go_to_minute, json_of, open_at, open_saved, text_of, trace_of }
+import ./screen { go_to_minute, json_of, open_at, open_saved, start_over, text_of, trace_of }
 
 with test_tabs
 
@@ -46,8 +46,7 @@ test "starting over asks first, and then erases the night for good" {
   tab.click("Start over")
   tab.click("Cancel")
   expect tab.count(css(".mark, .flag")) == 41
-  tab.click("Start over")
-  tab.click("Erase and start over")
+  start_over(tab)
   expect text_of(tab, "#clock") == "22:00:00" and tab.count(css(".mark, .flag")) == 0
   tab.reload()
   expect text_of(tab, "#clock") == "22:00:00" and tab.count(css(".mark, .flag")) == 0
@@ -82,8 +81,7 @@ test "a second tab doesn't bring back the rare events of a night that was starte
   first = open_tab("/")
   first.click("Run to the end of the shift")
   second = open_tab("/")
-  first.click("Start over")
-  first.click("Erase and start over")
+  start_over(first)
   second.click("How it works")
   first.reload()
   expect text_of(first, "#clock") == "22:00:00" and first.count(css(".mark")) == 0
@@ -117,8 +115,7 @@ test "with no room to save, a night is still revealed, kept while she visits ano
   tab.click("Rewind 10 minutes")
   for night in ["Night 2", "Night 1"] { tab.type("Night", night) }
   expect text_of(tab, "#clock") == "05:50:00" and tab.count(css(".mark, .flag")) == 41
-  tab.click("Start over")
-  tab.click("Erase and start over")
+  start_over(tab)
   expect text_of(tab, "#clock") == "22:00:00" and tab.count(css(".mark, .flag")) == 0
 }
 
@@ -171,13 +168,11 @@ test "damage to one night's changes loses only those, and Start over still hides
   tab = open_tab("/")
   tab.click("Jet: keep 1 in 3")
   tab.type("Night", "Night 2")
-  for control in ["Start over", "Erase and start over", "Run to the end of the shift"] {
-    tab.click(control)
-  }
-
+  start_over(tab)
+  tab.click("Run to the end of the shift")
   tab.store(:local, "night-2/work", "nonsense")
   tab.reload()
-  for control in ["Start over", "Erase and start over"] { tab.click(control) }
+  start_over(tab)
   expect text_of(tab, "#clock") == "22:00:00" and tab.count(css(".mark")) == 0
   expect tab.stored(:local, "night-2/work.unread") == "nonsense"
   tab.type("Night", "Night 1")

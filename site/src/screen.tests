@@ -1,5 +1,5 @@
 // Helpers that the page tests share.
-import test_tabs { BrowserTab, css, open_blank_tab }
+import test_tabs { BoundingBox, BrowserTab, css, open_blank_tab }
 import ./plan { Change }
 
 // Opens the page in a browser that has saved some keys, each with its text.
@@ -77,6 +77,16 @@ pub fn text_of(tab: BrowserTab, selector: Str) -> Text {
 
 pub fn go_to_minute(tab: BrowserTab, minute: Int) { tab.type("Time of night", "{minute}") }
 
+// A click in a dialog moves a test to Chromium, which is slower. Confirming by key doesn't.
+pub fn start_over(tab: BrowserTab, confirms_by_key: Bool = false) {
+  tab.click("Start over")
+  if confirms_by_key {
+    tab.press_in("Erase and start over", "enter")
+  } else {
+    tab.click("Erase and start over")
+  }
+}
+
 // Chooses how many rows a page has, in the table that's inside an element.
 pub fn set_page_size(tab: BrowserTab, selector: Str, rows: Int) {
   // On a phone, a table has another select for its order.
@@ -88,6 +98,27 @@ pub fn click_at(tab: BrowserTab, selector: Str, x: F64, y: F64) {
   tab.point_at(css(selector), x, y)
   tab.pointer_down()
   tab.pointer_up()
+}
+
+pub fn middle_of(box: BoundingBox) -> (F64, F64) {
+  (box.x + box.width / 2.0, box.y + box.height / 2.0)
+}
+
+// Where a point of the window is in `main`, however far that has scrolled.
+pub fn in_main(tab: BrowserTab, x: F64, y: F64) -> (F64, F64) {
+  page = tab.bounding_box(css("main"))
+  (x - page.x, y - page.y)
+}
+
+pub fn click_window_at(tab: BrowserTab, x: F64, y: F64) {
+  (across, down) = in_main(tab, x, y)
+  click_at(tab, "main", across, down)
+}
+
+pub fn tap_window_at(tab: BrowserTab, x: F64, y: F64) {
+  (across, down) = in_main(tab, x, y)
+  tab.finger_down(css("main"), across, down)
+  tab.finger_up()
 }
 
 // The number in an element's first inline style, such as 62.5 for "left: 62.5%".

@@ -3,7 +3,7 @@ import random { Rng }
 import test_tabs { BrowserTab, css, open_tab, wait }
 import ./cases { change_at }
 import ./clock { exact_time }
-import ./screen { go_to_minute, open_at, open_saved, text_of }
+import ./screen { go_to_minute, open_at, open_saved, start_over, text_of }
 import ./triggers { Trigger }
 
 with test_tabs
@@ -81,8 +81,7 @@ fn Browser.take_step(edit self, edit desk: Desk, step: Step, edit rng: Rng) {
       @note_opening(edit desk, 1 - night)
     }
     :start_over => {
-      tab.click("Start over")
-      tab.click("Erase and start over")
+      start_over(tab)
       @nights[night] = Kept {}
       @note_move(edit desk, 0)
     }

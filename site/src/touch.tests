@@ -1,7 +1,10 @@
 // What a finger does to the desk. These all run in Chromium.
 import random { Rng }
 import test_tabs { BrowserTab, css, wait }
-import ./screen { click_at, everything_saved, go_to_minute, open_touch_screen, text_of }
+import ./screen {
+  click_window_at, everything_saved, go_to_minute, in_main, middle_of, open_touch_screen,
+  tap_window_at, text_of,
+}
 
 with test_tabs
 
@@ -57,21 +60,14 @@ test "a tap on the slider's middle, or a sideways drag to it, goes to 02:00" {
   }
 }
 
-// Taps whatever is at a point of the window.
-fn tap_at(tab: BrowserTab, x: F64, y: F64) {
-  page = tab.bounding_box(css("main"))
-  tab.finger_down(css("main"), x - page.x, y - page.y)
-  tab.finger_up()
-}
-
 test "a double tap on Erase and start over leaves the fresh night at 22:00" {
   set_time_limit(2m)
   tab = open_phone()
   tab.tap("Start over")
-  button = tab.bounding_box("Erase and start over")
+  (x, y) = middle_of(tab.bounding_box("Erase and start over"))
   tab.tap("Erase and start over")
   wait(150ms)
-  tap_at(tab, button.x + button.width / 2.0, button.y + button.height / 2.0)
+  tap_window_at(tab, x, y)
   expect text_of(tab, "#clock") == "22:00:00" and tab.count(css("#changes li")) == 0
   expect tab.texts(css(".forecast b")) == ["110.5 min", "10,057", "74.9%"]
 }
@@ -102,15 +98,16 @@ test "a swipe that scrolls does nothing else, whatever it begins on and however 
     (kind, top) = if round < 30 { ("input, select", 0.0) } else { ("button, .plot, .panel", 120.0) }
     in_view =
       tab.bounding_boxes(css(kind)).filter(box => top <= box.y and box.y + 20.0 <= F64(height))
-    (box, page) = (in_view[rng.below(in_view.size)], tab.bounding_box(css("main")))
+    box = in_view[rng.below(in_view.size)]
     x = draw_between(edit rng, box.x, box.x + box.width)
     y = draw_between(edit rng, box.y, min(box.y + box.height, F64(height) - 1.0))
 
     // The finger has to stay on the screen.
     reach = draw_between(edit rng, 40.0, 120.0)
-    is_back = y < reach or (round < 30 and page.y < 0.0)
+    is_back = y < reach or (round < 30 and page_top(tab) < 0.0)
     dx = (reach * draw_between(edit rng, -0.9, 0.9)).clamp(1.0 - x, F64(width) - 1.0 - x)
-    swipe(tab, css("main"), x - page.x, y - page.y, dx, if is_back { reach } else { -reach })
+    (across, down) = in_main(tab, x, y)
+    swipe(tab, css("main"), across, down, dx, if is_back { reach } else { -reach })
     expect desk(tab) == before
   }
 
@@ -132,14 +129,14 @@ test "a second tap or click on any dialog's button does nothing, whatever is beh
       tab.click(opener)
       wait(1s)
       tab.hover(closer)
-      button = tab.bounding_box(closer)
+      (middle_x, middle_y) = middle_of(tab.bounding_box(closer))
       if round % 2 == 0 { tab.tap(closer) } else { tab.click(closer) }
-      (before, page) = (desk(tab), tab.bounding_box(css("main")))
+      before = desk(tab)
 
       wait(Duration.from_ms(rng.below(450)))
-      x = button.x + button.width / 2.0 + draw_between(edit rng, -40.0, 40.0)
-      y = button.y + button.height / 2.0 + draw_between(edit rng, -15.0, 15.0)
-      if round % 2 == 0 { tap_at(tab, x, y) } else { click_at(tab, "main", x - page.x, y - page.y) }
+      x = middle_x + draw_between(edit rng, -40.0, 40.0)
+      y = middle_y + draw_between(edit rng, -15.0, 15.0)
+      if round % 2 == 0 { tap_window_at(tab, x, y) } else { click_window_at(tab, x, y) }
       expect desk(tab) == before
       wait(1s)
     }

@@ -26,4 +26,5 @@ pub fn buffer_contents(waiting: [Crossing]) -> Text {
   kinds.map(((count, kind)) => "{count} {kind}").join(", ")
 }
 
-expect buffer_contents([:collision(:jet), :false_alarm(:jet), :false_alarm(:jet)]) == "2 noise, 1 Jet"
+expect buffer_contents([:collision(:jet), :false_alarm(:jet), :false_alarm(:jet)])
+  == "2 noise, 1 Jet"

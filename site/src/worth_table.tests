@@ -1,6 +1,6 @@
 import test_tabs { BrowserTab, becomes_true, css, open_tab, wait }
 import ./cases { minute_of }
-import ./screen { go_to_minute, open_with, set_page_size, text_of }
+import ./screen { go_to_minute, open_with, set_page_size, start_over, text_of }
 import ./triggers { Trigger, prescale_choices }
 
 with test_tabs
@@ -44,8 +44,7 @@ test "the worths are hidden until the reveal, and again once she starts over" {
   expect tab.count(css("#worths")) == 0
   tab.click("Run to the end of the shift")
   expect settled(tab).size == 2 and tab.has_text(css("#worths"), "they don't add up")
-  tab.click("Start over")
-  tab.click("Erase and start over")
+  start_over(tab)
   expect tab.count(css("#worths, #mishaps")) == 0
 }
 
