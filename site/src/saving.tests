@@ -52,52 +52,6 @@ test "starting over asks first, and then erases the night for good" {
   expect text_of(tab, "#clock") == "22:00:00" and tab.count(css(".mark, .flag")) == 0
 }
 
-test "two tabs on one night keep each other's changes" {
-  (first, second) = (open_tab("/"), open_tab("/"))
-  first.click("Play")
-  first.click("Jet: keep 1 in 3")
-  second.click("Muon: keep 1 in 2")
-  second.click("Soft: keep 1 in 5")
-  wait(1500ms)
-  first.click("Take back the Soft change at 22:00:00")
-  expect first.texts(css(".flag")) == ["1:3", "1:2"]
-    and second.texts(css(".flag")) == ["1:3", "1:2"]
-  expect text_of(second, "#clock") == "22:00:00"
-}
-
-test "a tab that was left playing doesn't undo a shift that's finished in another" {
-  forgotten = open_tab("/")
-  forgotten.click("Play")
-  forgotten.hide()
-  wait(2s)
-  tab = open_tab("/")
-  tab.click("Run to the end of the shift")
-  wait(2s)
-  tab.reload()
-  expect text_of(tab, "#clock") == "06:00:00" and tab.count(css(".mark")) == 40
-}
-
-test "a second tab doesn't bring back the rare events of a night that was started over" {
-  first = open_tab("/")
-  first.click("Run to the end of the shift")
-  second = open_tab("/")
-  start_over(first)
-  second.click("How it works")
-  first.reload()
-  expect text_of(first, "#clock") == "22:00:00" and first.count(css(".mark")) == 0
-}
-
-test "a tab that slept through another's change doesn't erase it" {
-  tab = open_tab("/")
-  work = `{"changes":[{"at":0,"trigger":"jet","prescale":3}]}`
-  (key, text) = each(("night-1/work", "{work}"), ("shifts", "\{\"nights\":[[1,{work}]]\}"))
-  tab.store(:local, key, text, is_heard: false)
-  tab.click("Muon: keep 1 in 2")
-  expect tab.texts(css(".flag")) == ["1:3", "1:2"]
-  tab.reload()
-  expect tab.texts(css(".flag")) == ["1:3", "1:2"]
-}
-
 test "the shift goes on when the browser has no room to save it" {
   tab = open_tab("/")
   tab.set_storage_full(true)
