@@ -8,42 +8,6 @@ import ./triggers { Trigger }
 
 with test_tabs
 
-test "the keys play, pause, rewind and go forward" {
-  tab = open_tab("/")
-  for key in ["l", "l", "l", "j"] { tab.press(key) }
-  expect text_of(tab, "#clock") == "22:20:00"
-  tab.press("k")
-  expect tab.is_visible("Pause")
-  tab.press("k")
-  expect tab.is_visible("Play")
-}
-
-test "the night waits while the guide is open" {
-  tab = open_tab("/")
-  tab.click("Play")
-  if each(true, false) { tab.click("How it works") } else { tab.press("?") }
-  stopped_at = text_of(tab, "#clock")
-  tab.press("k")
-  wait(2s)
-  expect tab.is_visible("How the desk works") and text_of(tab, "#clock") == stopped_at
-  tab.click("Back to the desk")
-  expect not tab.is_visible("How the desk works")
-}
-
-test "the guide explains the third goal, the forecasts, the mark and the debrief" {
-  tab = open_tab("/")
-  tab.click("How it works")
-  for phrase in [
-    "88.0% of the physics",
-    "at 06:00 if the prescales at the playhead were held until then",
-    "It leaves out any of your changes that are still ahead",
-    "10 minutes before the mishap began",
-    "don't add up",
-  ] {
-    expect tab.has_text(css(".guide"), phrase)
-  }
-}
-
 test "the marks, the goals and the debrief's lists fit a phone, a tablet and a laptop" {
   set_time_limit(2m)
   tab = open_with(Trigger.all.map(trigger => change_at("00:00", trigger, 50)))

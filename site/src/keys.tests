@@ -20,6 +20,16 @@ fn expect_keys_work(tab: BrowserTab, now: Str, later: Str) {
   tab.press("escape")
 }
 
+test "the keys play, pause, rewind and go forward" {
+  tab = open_tab("/")
+  for key in ["l", "l", "l", "j"] { tab.press(key) }
+  expect text_of(tab, "#clock") == "22:20:00"
+  tab.press("k")
+  expect tab.is_visible("Pause")
+  tab.press("k")
+  expect tab.is_visible("Play")
+}
+
 test "the keys work straight after she has picked a night" {
   tab = open_tab("/")
   tab.type("Night", "Night 2")

@@ -1,5 +1,7 @@
-import test_tabs { BrowserTab, open_tab, wait }
-import ./screen { go_to_minute, start_over, text_of }
+import test_tabs { BrowserTab, css, open_tab, wait }
+import ./cases { minute_of }
+import ./plan { Change }
+import ./screen { go_to_minute, open_with, start_over, text_of }
 
 with test_tabs
 
@@ -50,6 +52,66 @@ test "playback stops at the end of the shift, and can start again after a rewind
   tab.click("Play")
   wait(400ms)
   expect text_of(tab, "#clock").starts_with("22:01")
+}
+
+test "playback pauses on the very tick of an alarm at any speed, and Play goes on from it" {
+  tab = open_tab("/")
+  tab.set_frame_rate(7)
+  tab.click(each("1 min/s", "15 min/s"))
+  go_to_minute(tab, 115)
+  expect text_of(tab, "#notice h2") == "23:27 The beam is down to 75%"
+  tab.click("Play")
+  wait(5s)
+  expect text_of(tab, "#clock") == "23:57:00"
+  expect text_of(tab, "#notice .alarm h2") == "23:57 A noisy channel is firing the Photon trigger"
+  tab.click("Play")
+  wait(1s)
+  expect tab.is_visible("Pause") and text_of(tab, "#clock") != "23:57:00"
+}
+
+test "with the switch off, playback runs through an alarm" {
+  tab = open_tab("/")
+  tab.click("Pause at alarms")
+  go_to_minute(tab, 115)
+  tab.click("Play")
+  wait(1s)
+  expect tab.is_visible("Pause") and tab.count(css("#notice .alarm")) == 1
+}
+
+test "playback stops on the very tick of an all-clear that leaves a trigger on, at any speed" {
+  (label, time) = each(("Real time", 65s), ("1 min/s", 3s), ("4 min/s", 3s), ("15 min/s", 3s))
+  tab = open_with(cases.forgetful)
+  tab.set_frame_rate(7)
+  tab.click(label)
+  go_to_minute(tab, minute_of("01:22"))
+  tab.click("Play")
+  wait(time)
+  expect tab.attribute(css("#clock"), "data-tick") == "121800"
+  expect tab.texts(css("#notice h2, #notice p")) == [
+    "01:23 The noisy channel is masked",
+    "Photon is left on: its prescale is still higher than before the mishap.",
+  ]
+  tab.click("Play")
+  wait(2s)
+  expect tab.is_visible("Pause") and text_of(tab, "#clock") > "01:23:00"
+}
+
+test "playback runs through an all-clear that leaves nothing on, or any with the switch off" {
+  (changes, from, is_switched_off) = each(
+    (List<Change>(), "01:22", false),
+    (List<Change>(), "03:01", false),
+    (List<Change>(), "04:20", false),
+    (cases.prompt, "01:22", false),
+    (cases.forgetful, "03:01", false),
+    (cases.forgetful, "01:22", true),
+  )
+  tab = open_with(changes)
+  tab.set_frame_rate(4)
+  if is_switched_off { tab.click("Pause at alarms") }
+  go_to_minute(tab, minute_of(from))
+  tab.click("Play")
+  wait(1s)
+  expect tab.is_visible("Pause") and tab.value("Time of night") == "{minute_of(from) + 4}"
 }
 
 test "the night doesn't run on while its tab is hidden" {

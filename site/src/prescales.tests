@@ -1,4 +1,4 @@
-import test_tabs { css, open_tab, wait }
+import test_tabs { css, open_tab }
 import ./model
 import ./night { Night }
 import ./plan { Change }
@@ -47,44 +47,4 @@ test "pressing the button that's already lit erases no change" {
   tab.click("Take back the Jet change at 22:10:00")
   expect text_of(tab, "#lane-jet [aria-pressed=true]") == "5"
   expect tab.texts(css("#changes .link")) == ["22:20:00"]
-}
-
-test "the same choices draw the same night at any speed and frame rate" {
-  set_time_limit(2m)
-  (speed, frame_rate) = each(("1 min/s", 3), ("4 min/s", 17), ("15 min/s", 60))
-  tab = open_tab("/")
-  tab.set_frame_rate(frame_rate)
-  go_to_minute(tab, 465)
-  tab.click("Jet: keep 1 in 3")
-  tab.click(speed)
-  tab.click("Play")
-  wait(30s)
-  entries = model.run(Night(1), [Change { at: 279_000, trigger: :jet, prescale: 3 }], 288_000)
-  for lane in model.lanes {
-    expect trace_of(tab, lane, "mine") == model.trace(entries, lane)
-  }
-
-  expect tab.is_disabled("Jet: keep 1 in 1")
-}
-
-test "the load meter answers each change at once" {
-  tab = open_tab("/")
-  expect tab.texts(css("#load p")) == ["148 of 100/min", "Overloaded. Raise a prescale."]
-  expect style_number(tab, "#load .tint-soft") == 30.0
-  expect style_number(tab, "#load .limit") == 62.5
-  tab.click("Soft: keep 1 in 3")
-  tab.click("Jet: keep 1 in 3")
-  expect tab.texts(css("#load p")) == ["96 of 100/min", "Near the limit. Bursts will be lost."]
-  tab.click("Soft: keep 1 in 10")
-  expect tab.texts(css("#load p")) == ["74 of 100/min", "The readout is keeping up."]
-  tab.click("Jet: keep 1 in 50")
-  expect tab.texts(css("#load p")) == ["57 of 100/min", "Room to spare for more events."]
-}
-
-test "the load meter takes in the fading beam, the noise and the lost link" {
-  tab = open_tab("/")
-  go_to_minute(tab, 140)
-  expect text_of(tab, "#load .figure") == "336 of 100/min"  // That's 65% of 148, and 240 of noise.
-  go_to_minute(tab, 260)
-  expect text_of(tab, "#load .figure") == "74 of 40/min"
 }

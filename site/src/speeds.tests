@@ -30,6 +30,24 @@ fn expect_shown(tab: BrowserTab, entries: [Entry]) {
   }
 }
 
+test "the same choices draw the same night at any speed and frame rate" {
+  set_time_limit(2m)
+  (speed, frame_rate) = each(("1 min/s", 3), ("4 min/s", 17), ("15 min/s", 60))
+  tab = open_tab("/")
+  tab.set_frame_rate(frame_rate)
+  go_to_minute(tab, 465)
+  tab.click("Jet: keep 1 in 3")
+  tab.click(speed)
+  tab.click("Play")
+  wait(30s)
+  entries = model.run(Night(1), [Change { at: 279_000, trigger: :jet, prescale: 3 }], 288_000)
+  for lane in model.lanes {
+    expect trace_of(tab, lane, "mine") == model.trace(entries, lane)
+  }
+
+  expect tab.is_disabled("Jet: keep 1 in 1")
+}
+
 // Plays on for as many fifths of a second as it takes to get from one minute to another.
 fn play(tab: BrowserTab, from: Int, until: Int, minutes_a_second: Int) {
   tab.click("{minutes_a_second} min/s")
